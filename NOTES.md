@@ -1,0 +1,21 @@
+# Notes
+
+## Open questions about the spec
+- **How wide is the counter?** It's taken to be 32 bits. The old module compares two ticks by their
+  signed difference, so a delay or a period is at most 2,147,483,647 ticks, just under half a lap.
+- **What does "keep the counter" mean?** The C counter stays the only clock. The wheel is given its
+  32-bit readings, and has to cope with the wrap as the list does.
+- **May a delay be 0?** No, it's refused. The current tick has been served already, and a timer that
+  restarted itself with no delay would never let the clock move.
+- **When was a restarted or repeating timer "set"?** At its latest start. A repeating timer is set
+  again as it fires, so on its next tick it follows the timers that were set before that firing.
+- **What is "work"?** Steps, as README.md defines them, and not time, which would mostly measure
+  the calls into C.
+
+## Rules that must always hold
+1. No timer fires early, and none is late or lost, even when the counter wraps.
+2. No timer fires after it has been canceled, even by another timer that's due on the same tick.
+3. Timers that are due on the same tick fire in the order they were set.
+4. Jumping the clock forward gives the same firings as advancing it one tick at a time.
+5. The command says that the list and the wheel agree only if they fired the same timers on the same
+   ticks in the same order. Otherwise it reports the first difference.
