@@ -1,0 +1,34 @@
+/* Timeouts, in one list that's sorted by deadline. Starting a timer walks the list. */
+#ifndef TIMER_LIST_H
+#define TIMER_LIST_H
+
+#include "ticks.h"
+
+/* The caller owns each timer, and zeroes it before its first use. */
+struct timer {
+  struct timer *previous, *next; /* Both are NULL unless the timer is pending. */
+  tick_t due;
+  tick_t period; /* 0 if the timer fires only once. */
+};
+
+struct timer_list {
+  struct timer head; /* Not a real timer. The list is a ring through it. */
+  const struct tick_counter *counter;
+  tick_t serving; /* Delays count from this tick, which trails the counter after a jump. */
+  uint64_t steps; /* One for each link, unlink and comparison of a deadline. */
+};
+
+void timer_list_init(struct timer_list *list, const struct tick_counter *counter);
+
+/* Sets a timer, in place of any earlier setting. The delay is from 1 to TICKS_MAX_SPAN, and so is
+ * the period, unless it's 0. */
+void timer_start(struct timer_list *list, struct timer *timer, tick_t delay, tick_t period);
+
+/* Does nothing if the timer isn't pending. */
+void timer_cancel(struct timer_list *list, struct timer *timer);
+
+/* Returns the next timer that's due, having set it again if it repeats. Each time that the counter
+ * moves, call this until it returns NULL. Timers may be started and canceled between the calls. */
+struct timer *timer_next_expired(struct timer_list *list);
+
+#endif

@@ -1,0 +1,27 @@
+// The older C module in legacy/: a wrapping tick counter, and a sorted list of timers that reads
+// it. legacy.c answers the port.
+
+import ./ticks { Firing, Span, Tick, TimerId }
+
+pub foreign type Counter
+pub foreign type TimerList
+
+pub port Legacy {
+  Counter.starting_at(reading: Tick) -> Counter
+
+  // Returns the new reading. Take all of a list's firings before moving its counter again.
+  Counter.advance(edit self, ticks: Span) -> Tick
+
+  // Makes a list for the timers in 0..timer_count, none of which is pending.
+  TimerList.open(counter: Counter, timer_count: Size) -> TimerList
+
+  // Sets a timer, in place of any earlier setting.
+  TimerList.start(edit self, timer: TimerId, delay: Span, period: Span?)
+
+  TimerList.cancel(edit self, timer: TimerId)
+
+  // Fires one timer, or returns none once the list has caught up with the counter.
+  TimerList.next_firing(edit self) -> Firing?
+
+  TimerList.steps(self) readonly -> Size
+}

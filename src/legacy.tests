@@ -1,0 +1,64 @@
+// These tests call the real C code.
+import ./ticks { max_span }
+
+fn firings(edit list: TimerList) -> List<(Int, Int)> {
+  var fired = List<(Int, Int)>()
+  while list.next_firing() is some(firing) { fired.push((firing.timer, firing.tick)) }
+  fired
+}
+
+test "the counter wraps" {
+  var counter = Counter.starting_at(0xffff_fffe)
+  expect counter.advance(1) == 0xffff_ffff
+  expect counter.advance(1) == 0
+  expect counter.advance(max_span) == max_span
+}
+
+test "timers fire by deadline across a wrap, and ties in the order they were set" {
+  var counter = Counter.starting_at(0xffff_fffe), list = TimerList.open(counter, 4)
+  list.start(3, 5, none)
+  list.start(2, 1, none)
+  list.start(1, 5, none)
+  list.start(0, 6, none)
+  expect firings(edit list) == []
+
+  _ = counter.advance(5)
+  expect firings(edit list) == [(2, 0xffff_ffff), (3, 3), (1, 3)]
+}
+
+test "a timer that's canceled or restarted doesn't fire at its old deadline" {
+  var counter = Counter.starting_at(0), list = TimerList.open(counter, 3)
+  for timer in 0..3 { list.start(timer, 5, none) }
+  _ = counter.advance(10)
+  expect list.next_firing() == Firing { timer: 0, tick: 5 }
+
+  // The delay counts from the firing, and not from where the counter has jumped to.
+  list.start(2, 3, none)
+  list.cancel(1)
+  list.cancel(1)
+  expect firings(edit list) == [(2, 8)]
+}
+
+test "a repeating timer misses no period in a jump" {
+  var counter = Counter.starting_at(0), list = TimerList.open(counter, 1)
+  list.start(0, 1, 3)
+  _ = counter.advance(9)
+  expect firings(edit list) == [(0, 1), (0, 4), (0, 7)]
+}
+
+test "the longest delay isn't taken for a deadline in the past" {
+  var counter = Counter.starting_at(7), list = TimerList.open(counter, 1)
+  list.start(0, max_span, none)
+  expect firings(edit list) == []
+  _ = counter.advance(max_span - 1)
+  expect firings(edit list) == []
+  _ = counter.advance(1)
+  expect firings(edit list) == [(0, max_span + 7)]
+}
+
+test "each start walks past the earlier deadlines" {
+  counter = Counter.starting_at(0)
+  var list = TimerList.open(counter, 4)
+  for timer in 0..4 { list.start(timer, 10, none) }
+  expect list.steps() == 4 + (0 + 1 + 2 + 3)
+}

@@ -1,0 +1,16 @@
+// The terms that the old list and the new wheel share.
+
+// A reading of the counter, which wraps to 0 after its largest value.
+pub type Tick = u32
+
+// The old module orders two ticks by their signed difference, which only works if they're less than
+// half a lap of the counter apart.
+pub const max_span = (1 << 31) - 1
+
+// A number of ticks that the counter can measure: a delay, a period or one move of the clock.
+pub type Span = u32 where 1 <= it <= max_span
+
+// Timers are numbered from 0.
+pub type TimerId = Size
+
+pub data Firing { timer: TimerId, tick: Tick }
