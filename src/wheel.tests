@@ -1,0 +1,101 @@
+import random
+import ./ticks { max_span }
+
+fn firings(edit wheel: Wheel, now: Tick) -> List<(Int, Int)> {
+  var fired = List<(Int, Int)>()
+  while wheel.next_firing(now) is some(firing) { fired.push((firing.timer, firing.tick)) }
+  fired
+}
+
+test "a timer fires on its tick and not before, from every level and across a wrap" {
+  start: Tick = each(0, 63, 0x3fff_ffff, 0x8000_0000, 0xffff_ffc0, 0xffff_ffff)
+  delay: Span = each(1, 63, 64, 65, 4095, 4096, 1 << 18, 1 << 24, 1 << 30, max_span)
+  var wheel = Wheel.new(start, 1)
+  wheel.start(0, delay, none)
+  expect firings(edit wheel, start +% (delay - 1)) == []
+  expect firings(edit wheel, start +% delay) == [(0, start +% delay)]
+  expect firings(edit wheel, start +% delay +% max_span) == []
+}
+
+test "a timer that was set from far away fires before one set later for the same tick" {
+  var wheel = Wheel.new(0, 3)
+  wheel.start(2, 5000, none)
+  expect firings(edit wheel, 4000) == []
+  wheel.start(1, 1000, none)
+  expect firings(edit wheel, 4999) == []
+  wheel.start(0, 1, none)
+  expect firings(edit wheel, 5000) == [(2, 5000), (1, 5000), (0, 5000)]
+}
+
+test "a firing can cancel or restart another timer that's due on the same tick" {
+  var wheel = Wheel.new(0, 4)
+  for timer in 0..4 { wheel.start(timer, 100, none) }
+  expect wheel.next_firing(200) == Firing { timer: 0, tick: 100 }
+  wheel.cancel(1)
+  wheel.start(2, 7, none)
+  expect firings(edit wheel, 200) == [(3, 100), (2, 107)]
+}
+
+test "a repeating timer is set again as it fires" {
+  var wheel = Wheel.new(0, 2)
+  wheel.start(0, 5, 5)
+  wheel.start(1, 10, none)
+  expect firings(edit wheel, 16) == [(0, 5), (1, 10), (0, 10), (0, 15)]
+}
+
+test "the longest jump takes only a few steps" {
+  var wheel = Wheel.new(0, 1)
+  wheel.start(0, max_span, none)
+  expect firings(edit wheel, max_span) == [(0, max_span)]
+
+  // One link, five cascades of a search, an unlink and a link, and then a search and an unlink.
+  expect wheel.steps == 1 + 5 * 3 + 2
+}
+
+// The model's time never wraps, and it lists its timers in the order they were set.
+data Pending { timer: Int, due: Int, period: Span? }
+
+// Spans of every scale, which are often next to a power of two.
+fn any_span(edit rng: random.Rng) -> Span {
+  scale = 1 << rng.below(32)
+  span = if rng.chance(0.5) { scale + rng.below(3) - 1 } else { rng.below(scale) }
+  u32(span.clamp(1, max_span))
+}
+
+test "the wheel agrees with a plain list" (start: Tick, seed: u32) {
+  var rng = random.new(seed), wheel = Wheel.new(start, 12)
+  var pending = List<Pending>(), serving = Int(start), now = Int(start)
+  for _ in 0..400 {
+    timer = rng.below(12)
+    match rng.below(8) {
+      0 => {
+        wheel.cancel(timer)
+        pending.retain(entry => entry.timer != timer)
+      }
+      1..=3 => {
+        // Aim for another timer's tick as often as not, since ties are rare by chance.
+        tie = rng.choice(pending.filter_map(entry => Span.of(entry.due - serving)))
+        delay: Span = if tie is some(span) and rng.chance(0.5) { span } else { any_span(edit rng) }
+        period: Span? = if rng.chance(0.1) { any_span(edit rng) } else { none }
+        wheel.start(timer, delay, period)
+        pending.retain(entry => entry.timer != timer)
+        pending.push(Pending { timer, due: serving + delay, period })
+      }
+      else => {
+        if serving == now { now += any_span(edit rng) }
+        fired = wheel.next_firing(u32.wrap(now))
+        if pending.find_min_by(entry => entry.due) is some(at) and pending[at].due <= now {
+          first = pending.remove(at)
+          expect fired == Firing { timer: first.timer, tick: u32.wrap(first.due) }
+          serving = first.due
+          if first.period is some(period) {
+            pending.push(Pending { ..first, due: serving + period })
+          }
+        } else {
+          expect fired is none
+          serving = now
+        }
+      }
+    }
+  }
+}
