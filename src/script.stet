@@ -1,0 +1,117 @@
+// Reads a script. README.md describes the language.
+
+import ./ticks { Span, Tick, TimerId }
+
+// What a line or a firing can do to a timer.
+pub type Operation = start(TimerId, Span) | repeat(TimerId, Span) | cancel(TimerId)
+
+pub type TickCount = Int where it >= 0
+
+pub type Command =
+  | perform(Operation)
+  | attach(TimerId, Operation)
+  | tick(TickCount)
+  | jump(TickCount)
+
+pub data Line { number: Int, command: Command }
+
+// A timer's id is its position in `names`.
+pub data Script { first_reading: Tick, names: List<Text>, lines: List<Line> }
+
+pub table Problem | message: Str {
+  unknown_command | "expected counter, start, repeat, cancel, on, tick or jump"
+  bad_counter     | "expected counter READING, from 0 to 4294967295"
+  late_counter    | "counter has to be the first command"
+  bad_start       | "expected start NAME DELAY, with a delay from 1 to 2147483647"
+  bad_repeat      | "expected repeat NAME PERIOD, with a period from 1 to 2147483647"
+  bad_cancel      | "expected cancel NAME"
+  bad_on          | "expected on NAME, and then a start, a repeat or a cancel"
+  bad_tick        | "expected tick, or tick COUNT"
+  bad_jump        | "expected jump COUNT"
+  bad_name        | "a name can't have a control character"
+  too_long        | "the script runs for more than 9223372036854775807 ticks"
+}
+
+pub data Mistake { line_number: Int, problem: Problem }
+
+type Parser {
+  first_reading: Tick? = none,
+  ids: Map<Text, TimerId> = Map(),
+  lines: List<Line> = [],
+  total_ticks: Int = 0,
+}
+
+pub fn parse(text: Str) -> Script {
+  var parser = Parser {}
+  for index, line in text.trim_prefix("\u{feff}").lines() {
+    (code, _) = line.cut('#')
+    parser.add_line(index + 1, code.words().list()) catch problem {
+      fail Mistake { line_number: index + 1, problem }
+    }
+  }
+
+  Script {
+    first_reading: parser.first_reading else 0,
+    names: parser.ids.keys(),
+    lines: parser.lines,
+  }
+}
+
+fn Parser.add_line(edit self, number: Int, words: [Str]) {
+  match words {
+    [] => {}
+    ["counter", ..] => {
+      if @first_reading is not none or not @lines.is_empty() { fail Problem.late_counter }
+      [_, digits] = words else fail Problem.bad_counter
+      @first_reading = parse_reading(digits) else fail Problem.bad_counter
+    }
+    else => {
+      command = @command(words)
+      @lines.push(Line { number, command })
+    }
+  }
+}
+
+fn Parser.command(edit self, words: [Str]) -> Command {
+  match words {
+    ["tick"] => :tick(@tick_count("1", :bad_tick))
+    ["tick", digits] => :tick(@tick_count(digits, :bad_tick))
+    ["tick", ..] => fail Problem.bad_tick
+    ["jump", digits] => :jump(@tick_count(digits, :bad_jump))
+    ["jump", ..] => fail Problem.bad_jump
+    ["on", name, ..] => :attach(@id(name), @operation(words[2..], :bad_on))
+    ["on"] => fail Problem.bad_on
+    else => :perform(@operation(words, :unknown_command))
+  }
+}
+
+fn Parser.operation(edit self, words: [Str], if_unknown: Problem) -> Operation {
+  match words {
+    ["start", name, delay] if parse_span(delay) is some(span) => :start(@id(name), span)
+    ["start", ..] => fail Problem.bad_start
+    ["repeat", name, period] if parse_span(period) is some(span) => :repeat(@id(name), span)
+    ["repeat", ..] => fail Problem.bad_repeat
+    ["cancel", name] => :cancel(@id(name))
+    ["cancel", ..] => fail Problem.bad_cancel
+    else => fail if_unknown
+  }
+}
+
+fn Parser.id(edit self, name: Str) -> TimerId {
+  // Names are printed in the report, so they mustn't be able to drive a terminal.
+  if name.chars.any(char => char.is_unsafe_to_print()) { fail Problem.bad_name }
+  next_id = @ids.size
+  @ids.get_or_insert(name, next_id)
+}
+
+// Adds the count to the script's total, which a run has to be able to count up to.
+fn Parser.tick_count(edit self, digits: Str, if_malformed: Problem) -> TickCount {
+  if not digits.bytes.all(byte => byte.is_digit()) { fail if_malformed }
+  count = digits.to_int() else fail Problem.too_long
+  @total_ticks = @total_ticks.checked_add(count) else fail Problem.too_long
+  count
+}
+
+fn parse_reading(digits: Str) -> Tick? { u32.of(try digits.to_u64()) }
+
+fn parse_span(digits: Str) -> Span? { Span.of(try digits.to_u64()) }

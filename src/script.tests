@@ -1,0 +1,65 @@
+test "every command is read, past comments and blank lines" {
+  script = parse("""
+    # A comment
+    counter 4294967295
+
+    start b 2147483647  # Another
+    \trepeat  a 1
+    on a cancel c
+    cancel b
+    tick
+    tick 0
+    jump 5000000000
+    """)
+  expect script.first_reading == 0xffff_ffff
+  expect script.names == ["b", "a", "c"]
+  expect script.lines == [
+    Line { number: 4, command: :perform(:start(0, 2147483647)) },
+    Line { number: 5, command: :perform(:repeat(1, 1)) },
+    Line { number: 6, command: :attach(1, :cancel(2)) },
+    Line { number: 7, command: :perform(:cancel(0)) },
+    Line { number: 8, command: :tick(1) },
+    Line { number: 9, command: :tick(0) },
+    Line { number: 10, command: :jump(5_000_000_000) },
+  ]
+}
+
+expect parse("") == Script { first_reading: 0, names: [], lines: [] }
+expect parse("\u{feff}start café 1\r\n").names == ["café"]
+
+fn problem_in(text: Str) -> Problem? {
+  _ = parse(text) catch mistake { return mistake.problem }
+  none
+}
+
+test problem_in {
+  "stop a"                   => :unknown_command
+  "counter"                  => :bad_counter
+  "counter 4294967296"       => :bad_counter
+  "counter 1\ncounter 1"     => :late_counter
+  "tick\ncounter 1"          => :late_counter
+  "start a"                  => :bad_start
+  "start a 0"                => :bad_start
+  "start a -1"               => :bad_start
+  "start a 2147483648"       => :bad_start
+  "start a 1 2"              => :bad_start
+  "repeat a 0"               => :bad_repeat
+  "cancel a b"               => :bad_cancel
+  "on"                       => :bad_on
+  "on a"                     => :bad_on
+  "on a tick"                => :bad_on
+  "on a on b cancel c"       => :bad_on
+  "on a start a 0"           => :bad_start
+  "tick -1"                  => :bad_tick
+  "tick 1 2"                 => :bad_tick
+  "jump"                     => :bad_jump
+  "jump far"                 => :bad_jump
+  "cancel a\u{1b}[2J"        => :bad_name
+  "jump 9223372036854775807" => none
+  "jump 9223372036854775808" => :too_long
+}
+
+expect parse("jump 9223372036854775807\n\ntick") fails Mistake {
+  line_number: 3,
+  problem: :too_long,
+}
