@@ -1,0 +1,144 @@
+// These tests run the real C code.
+import random
+import ./legacy { Legacy }
+import ./script { Line }
+
+// Returns each firing as its tick and its timer, having checked that the two sides agreed.
+fn trace_of(parsed: Script) -> List<(Int, TimerId)> {
+  var fired = List<(Int, TimerId)>()
+  outcome = run(parsed, (at, timer) => {
+    expect at.reading == u32.wrap(parsed.first_reading + at.elapsed)
+    fired.push((at.elapsed, timer))
+  })
+
+  expect outcome.mismatch is none and outcome.firings == fired.size
+  fired
+}
+
+fn firings_of(text: Str) -> Text {
+  parsed = script.parse(text.replace("; ", "\n"))
+  trace_of(parsed).map(((tick, timer)) => "{parsed.names[timer]}@{tick}").join(" ")
+}
+
+test "timers cancel and restart one another, and themselves" {
+  move = each("tick", "jump")
+  expect firings_of("start a 5; start b 5; on a cancel b; {move} 9") == "a@5"
+  expect firings_of("start a 5; start b 5; on b cancel a; {move} 9") == "a@5 b@5"
+  expect firings_of("start a 5; start b 5; on a start b 2; {move} 9") == "a@5 b@7"
+  expect firings_of("start a 5; start b 5; start a 5; {move} 9") == "b@5 a@5"
+  expect firings_of("on a start b 1; on b start a 3; start a 1; {move} 6") == "a@1 b@2 a@5 b@6"
+  expect firings_of("repeat a 2; on a cancel a; {move} 9") == "a@2"
+  expect firings_of("repeat a 2; on a start a 3; {move} 9") == "a@2 a@5 a@8"
+  expect firings_of("repeat a 2; {move} 3; start a 2; {move} 9") == "a@2 a@5"
+}
+
+test "attached operations run in order, from the line that attaches them" {
+  expect firings_of("start a 1; on a start b 1; on a cancel b; tick 3") == "a@1"
+  expect firings_of("start a 1; on a cancel b; on a start b 1; tick 3") == "a@1 b@2"
+  expect firings_of("repeat a 2; tick 2; on a start b 1; tick 3") == "a@2 a@4 b@5"
+}
+
+test "a jump can go round the counter more than once" {
+  expect firings_of("counter 4294967295; repeat a 2000000000; jump 9000000000")
+    == "a@2000000000 a@4000000000 a@6000000000 a@8000000000"
+}
+
+data Pending { timer: TimerId, due: Int, period: Int? }
+
+fn model_perform(edit pending: List<Pending>, operation: Operation, now: Int) {
+  match operation {
+    :start(timer, _) | :repeat(timer, _) | :cancel(timer) => pending.retain(p => p.timer != timer)
+  }
+
+  match operation {
+    :start(timer, delay) => pending.push(Pending { timer, due: now + delay, period: none })
+    :repeat(timer, period) =>
+      pending.push(Pending { timer, due: now + period, period: Int(period) })
+    :cancel(_) => {}
+  }
+}
+
+// The spec's words: time never wraps, it passes one tick at a time even in a jump, and the timers
+// are kept in the order they were set.
+fn model_trace(lines: [Line]) -> List<(Int, TimerId)> {
+  var now = 0, pending = List<Pending>(), attached = List<(TimerId, Operation)>()
+  var fired = List<(Int, TimerId)>()
+  for line in lines {
+    match line.command {
+      :perform(operation) => model_perform(edit pending, operation, now)
+      :attach(timer, operation) => attached.push((timer, operation))
+      :tick(count) | :jump(count) => for _ in 0..count {
+        now += 1
+        while pending.find_where(entry => entry.due == now) is some(at) {
+          entry = pending.remove(at)
+          fired.push((now, entry.timer))
+          if entry.period is some(period) { pending.push(Pending { ..entry, due: now + period }) }
+          for (timer, operation) in attached {
+            if timer == entry.timer { model_perform(edit pending, operation, now) }
+          }
+        }
+      }
+    }
+  }
+
+  fired
+}
+
+const names: List<Text> = ["a", "b", "c", "d", "e", "f"]
+
+// Multiples of 16 make ties common, and reach the second level.
+fn any_operation(edit rng: random.Rng) -> Operation {
+  timer = rng.below(names.size)
+  span = u32(if rng.chance(0.3) { 1 + rng.below(16) } else { 16 * (1 + rng.below(8)) })
+  match rng.below(4) {
+    0 => :cancel(timer)
+    1 => :repeat(timer, span)
+    else => :start(timer, span)
+  }
+}
+
+test "ticking and jumping both give the model's firings" (seed: u32, ticks_to_wrap: u8) {
+  var rng = random.new(seed), ticking = List<Line>(), jumping = List<Line>()
+  for number in 1..=30 {
+    command: Command = match rng.below(5) {
+      0 => :tick(16 * rng.below(6))
+      1 => :attach(rng.below(names.size), any_operation(edit rng))
+      else => :perform(any_operation(edit rng))
+    }
+
+    ticking.push(Line { number, command })
+    jumping.push(Line {
+      number,
+      command: if command is :tick(count) { :jump(count) } else { command },
+    })
+  }
+
+  first_reading = u32.max_value() - ticks_to_wrap
+  expected = model_trace(ticking)
+  expect trace_of(Script { first_reading, names, lines: ticking }) == expected
+  expect trace_of(Script { first_reading, names, lines: jumping }) == expected
+}
+
+// Has the list give these answers first, where the wheel fires a and then b on the counter's
+// tick 1.
+fn mismatch_if_list_says(answers: [Firing?]) -> Mismatch? {
+  for answer in answers { Legacy.next_firing.answer_next(answer) }
+  parsed = script.parse("counter 4294967293\nstart a 4\nstart b 4\njump 10\njump 10")
+  run(parsed, (_, _) => {}).mismatch
+}
+
+test "the first mismatch is found, whichever way the list goes wrong" {
+  a = Firing { timer: 0, tick: 1 }
+  b = Firing { timer: 1, tick: 1 }
+  due = Mismatch { line_number: 4, at: Instant { elapsed: 4, reading: 1 }, list: none, wheel: 0 }
+
+  // Out of order, lost, late and fired twice.
+  expect mismatch_if_list_says([b]) == Mismatch { ..due, list: 1 }
+  expect mismatch_if_list_says([none]) == due
+  expect mismatch_if_list_says([a, Firing { ..b, tick: 2 }]) == Mismatch { ..due, wheel: 1 }
+  expect mismatch_if_list_says([a, b, b]) == Mismatch { ..due, list: 1, wheel: none }
+
+  // Early, on the other side of the wrap.
+  expect mismatch_if_list_says([Firing { ..a, tick: 0xffff_ffff }])
+    == Mismatch { ..due, at: Instant { elapsed: 2, reading: 0xffff_ffff }, list: 0, wheel: none }
+}
