@@ -1,0 +1,44 @@
+// Puts a comparison's results into words.
+
+import ./compare { Instant, Mismatch, Outcome }
+import ./ticks { TimerId }
+
+pub fn firing_line(at: Instant, name: Str) -> Text { "{when(at)}: {name}\n" }
+
+pub fn summary(outcome: Outcome, names: [Text]) -> Text {
+  firings = outcome.firings.with_noun("firing", "firings")
+  verdict = if outcome.mismatch is some(mismatch) {
+    "{mismatch_lines(mismatch, names)}\nThey agreed on {firings} before that."
+  } else {
+    "The list and the wheel agree on {firings} in {outcome.ticks.with_noun("tick", "ticks")}."
+  }
+
+  "{verdict}\n{work_line(outcome.list_steps, outcome.wheel_steps)}\n"
+}
+
+fn when(at: Instant) -> Text { "tick {at.elapsed} (counter {at.reading})" }
+
+fn mismatch_lines(mismatch: Mismatch, names: [Text]) -> Text {
+  """
+    The first mismatch is at {when(mismatch.at)}, during line {mismatch.line_number}:
+      the list {action(mismatch.list, names)}
+      the wheel {action(mismatch.wheel, names)}
+    """
+}
+
+fn action(timer: TimerId?, names: [Text]) -> Text {
+  if timer is some(id) { "fired {names[id]}" } else { "had nothing to fire" }
+}
+
+fn work_line(list_steps: Int, wheel_steps: Int) -> Text {
+  saved = list_steps - wheel_steps
+  verdict = if saved > 0 {
+    // This rounds down, so that the wheel is never said to have saved all of the work.
+    tenths = Int(i128(saved) * 1000 / list_steps)
+    "saved {saved.with_commas()} ({tenths / 10}.{tenths % 10}%)"
+  } else {
+    "saved none"
+  }
+
+  "Steps of work: list {list_steps.with_commas()}, wheel {wheel_steps.with_commas()}, {verdict}."
+}
