@@ -1,0 +1,18 @@
+#!/bin/sh
+# Runs the built program, $PROGRAM, on large scripts.
+set -eu
+
+# With thousands of timeouts pending, the wheel has to save over 99% of the list's work.
+sh "$(dirname "$0")/../examples/server.sh" 2000 10000 | "$PROGRAM" > out
+cat out
+grep -q '^The list and the wheel agree on .* in 70,000 ticks\.$' out
+grep -q '(99\.[0-9]%)\.$' out
+
+# Deadlines that fall as they're set cost the list no walk, so it can hold this many. They lie on
+# both sides of the wrap, and have to fire in the reverse of the order they were set.
+awk 'BEGIN {
+  print "counter 4000000000"
+  for (i = 200000; i > 0; i--) print "start " i, i * 10000
+  print "jump 2147483647"
+}' | "$PROGRAM" --trace > out
+awk '/^tick/ { n++; if ($2 != n * 10000 || $5 != n) exit 1 } END { if (n != 200000) exit 1 }' out
