@@ -24,17 +24,77 @@ pub type Bucket = Int where 0 <= it < count
 pub fn is_finest(bucket: Bucket) -> Bool { bucket < per_level }
 
 pub fn holding(due: Tick, now: Tick) -> Bucket {
+  claim result == plain_holding(due, now)
+
   if due < now { return next_lap }
 
   level = (((due ^ now) | 1).bit_width() - 1) / digit_bits
+  prove (level <= 0) == (due / (1 << 6) == now / (1 << 6))
+  prove (level <= 1) == (due / (1 << 12) == now / (1 << 12))
+  prove (level <= 2) == (due / (1 << 18) == now / (1 << 18))
+  prove (level <= 3) == (due / (1 << 24) == now / (1 << 24))
+  prove (level <= 4) == (due / (1 << 30) == now / (1 << 30))
   digit = (Int(due) >> (level * digit_bits)) % per_level
+  prove level * per_level + digit == plain_holding(due, now) by { cases level }
   level * per_level + digit
 }
 
 // Returns the number of ticks until the first that the bucket covers. That's negative if the
 // level has passed the bucket on this turn, in which case it holds nothing.
 pub fn opens_in(bucket: Bucket, now: Tick) -> Int {
+  claim result == plain_opens_in(bucket, now)
+
   shift = bucket / per_level * digit_bits
   into_turn = Int(now) & ((per_level << shift) - 1)
   ((bucket % per_level) << shift) - into_turn
+}
+
+// The number of ticks from now until the counter next shows `due`.
+pub spec fn ticks_until(due: Tick, now: Tick) -> Int {
+  if due >= now { due - now } else { Int(due) + (1 << 32) - now }
+}
+
+// The same as `holding`, in plain arithmetic and a level at a time.
+spec fn plain_holding(due: Int, now: Int) -> Int {
+  if due < now { return next_lap }
+  if due / (1 << 6) == now / (1 << 6) { return due % 64 }
+  if due / (1 << 12) == now / (1 << 12) { return 64 + due / (1 << 6) % 64 }
+  if due / (1 << 18) == now / (1 << 18) { return 128 + due / (1 << 12) % 64 }
+  if due / (1 << 24) == now / (1 << 24) { return 192 + due / (1 << 18) % 64 }
+  if due / (1 << 30) == now / (1 << 30) { return 256 + due / (1 << 24) % 64 }
+  320 + due / (1 << 30)
+}
+
+spec fn plain_opens_in(bucket: Int, now: Int) -> Int {
+  if bucket < 64 { return bucket - now % (1 << 6) }
+  if bucket < 128 { return (bucket - 64) * (1 << 6) - now % (1 << 12) }
+  if bucket < 192 { return (bucket - 128) * (1 << 12) - now % (1 << 18) }
+  if bucket < 256 { return (bucket - 192) * (1 << 18) - now % (1 << 24) }
+  if bucket < 320 { return (bucket - 256) * (1 << 24) - now % (1 << 30) }
+  (bucket - 320) * (1 << 30) - now
+}
+
+pub proof fn opens_in_time(due: Tick, now: Tick) {
+  claim 0 <= opens_in(holding(due, now), now) <= ticks_until(due, now)
+  claim if is_finest(holding(due, now)) { opens_in(holding(due, now), now) == ticks_until(due, now) }
+}
+
+pub proof fn lower_is_sooner(due: Tick, other: Tick, now: Tick) {
+  require holding(due, now) < holding(other, now)
+
+  claim ticks_until(due, now) < opens_in(holding(other, now), now)
+}
+
+pub proof fn stays_until_it_opens(due: Tick, now: Tick, later: Tick) {
+  require ticks_until(later, now) < opens_in(holding(due, now), now)
+    or (is_finest(holding(due, now)) and later == due)
+
+  claim holding(due, later) == holding(due, now)
+}
+
+pub proof fn moves_down_when_it_opens(due: Tick, now: Tick, later: Tick) {
+  require not is_finest(holding(due, now))
+  require ticks_until(later, now) == opens_in(holding(due, now), now)
+
+  claim holding(due, later) < holding(due, now)
 }
