@@ -76,7 +76,9 @@ spec fn plain_opens_in(bucket: Int, now: Int) -> Int {
 
 pub proof fn opens_in_time(due: Tick, now: Tick) {
   claim 0 <= opens_in(holding(due, now), now) <= ticks_until(due, now)
-  claim if is_finest(holding(due, now)) { opens_in(holding(due, now), now) == ticks_until(due, now) }
+  claim if is_finest(holding(due, now)) {
+    opens_in(holding(due, now), now) == ticks_until(due, now)
+  }
 }
 
 pub proof fn lower_is_sooner(due: Tick, other: Tick, now: Tick) {

@@ -4,17 +4,16 @@ import ./buckets { Bucket }
 
 const word_count = (buckets.count + 63) / 64
 
-pub type Occupancy {
-  words: [u64; word_count],
-  used_words: u64,
-}
+pub type Occupancy { words: [u64; word_count], used_words: u64 }
   claim @used_words < 1 << word_count
   claim every word in 0..word_count { has_bit(@used_words, word) == (@words[word] != 0) }
   claim @words[word_count - 1] < 1 << (buckets.count % 64)
 
 spec fn has_bit(word: u64, position: Int) -> Bool { ((word >> position) & 1) == 1 }
 
-pub spec fn Occupancy.has(self, bucket: Bucket) -> Bool { has_bit(@words[bucket / 64], bucket % 64) }
+pub spec fn Occupancy.has(self, bucket: Bucket) -> Bool {
+  has_bit(@words[bucket / 64], bucket % 64)
+}
 
 pub fn Occupancy.new() -> Occupancy {
   claim every bucket: Bucket { not result.has(bucket) }
