@@ -55,7 +55,8 @@ pub spec fn ticks_until(due: Tick, now: Tick) -> Int {
 }
 
 // The same as `holding`, in plain arithmetic and a level at a time.
-spec fn plain_holding(due: Int, now: Int) -> Int {
+pub spec fn plain_holding(due: Int, now: Int) -> Int {
+  opaque
   if due < now { return next_lap }
   if due / (1 << 6) == now / (1 << 6) { return due % 64 }
   if due / (1 << 12) == now / (1 << 12) { return 64 + due / (1 << 6) % 64 }
@@ -65,7 +66,8 @@ spec fn plain_holding(due: Int, now: Int) -> Int {
   320 + due / (1 << 30)
 }
 
-spec fn plain_opens_in(bucket: Int, now: Int) -> Int {
+pub spec fn plain_opens_in(bucket: Int, now: Int) -> Int {
+  opaque
   if bucket < 64 { return bucket - now % (1 << 6) }
   if bucket < 128 { return (bucket - 64) * (1 << 6) - now % (1 << 12) }
   if bucket < 192 { return (bucket - 128) * (1 << 12) - now % (1 << 18) }
@@ -75,28 +77,35 @@ spec fn plain_opens_in(bucket: Int, now: Int) -> Int {
 }
 
 pub proof fn opens_in_time(due: Tick, now: Tick) {
-  claim 0 <= opens_in(holding(due, now), now) <= ticks_until(due, now)
-  claim if is_finest(holding(due, now)) {
-    opens_in(holding(due, now), now) == ticks_until(due, now)
-  }
+  about plain_holding(due, now)
+  spec bucket = plain_holding(due, now)
+  claim 0 <= plain_opens_in(bucket, now) <= ticks_until(due, now)
+  claim if bucket < per_level { plain_opens_in(bucket, now) == ticks_until(due, now) }
 }
 
 pub proof fn lower_is_sooner(due: Tick, other: Tick, now: Tick) {
-  require holding(due, now) < holding(other, now)
+  about plain_holding(due, now), plain_holding(other, now)
 
-  claim ticks_until(due, now) < opens_in(holding(other, now), now)
+  require plain_holding(due, now) < plain_holding(other, now)
+
+  claim ticks_until(due, now) < plain_opens_in(plain_holding(other, now), now)
 }
 
 pub proof fn stays_until_it_opens(due: Tick, now: Tick, later: Tick) {
-  require ticks_until(later, now) < opens_in(holding(due, now), now)
-    or (is_finest(holding(due, now)) and later == due)
+  about plain_holding(due, now), plain_holding(due, later)
+  spec bucket = plain_holding(due, now)
 
-  claim holding(due, later) == holding(due, now)
+  require ticks_until(later, now) < plain_opens_in(bucket, now)
+    or (bucket < per_level and later == due)
+
+  claim plain_holding(due, later) == bucket
 }
 
 pub proof fn moves_down_when_it_opens(due: Tick, now: Tick, later: Tick) {
-  require not is_finest(holding(due, now))
-  require ticks_until(later, now) == opens_in(holding(due, now), now)
+  about plain_holding(due, now), plain_holding(due, later)
+  spec bucket = plain_holding(due, now)
 
-  claim holding(due, later) < holding(due, now)
+  require bucket >= per_level and ticks_until(later, now) == plain_opens_in(bucket, now)
+
+  claim plain_holding(due, later) < bucket
 }

@@ -1,7 +1,8 @@
 // The hierarchical timing wheel. It has the same operations as the old list, and no clock of its
 // own: it's given the readings of the old module's counter.
 
-import ./buckets { Bucket }
+import ./buckets { Bucket, ticks_until }
+import ./order { Order }
 import ./queues { Queues }
 import ./ticks { Firing, Span, Tick, TimerId }
 
@@ -13,28 +14,134 @@ pub type Wheel {
   pub readonly steps: Int,  // One for each link, unlink and search for the next bucket.
   settings: List<Setting>,  // A timer's setting only counts while it's in a queue.
   queues: Queues,
+  starts: ProofOnly<Order>,
+}
+  claim @queues.timer_count() == @settings.size and @starts.turns.size == @settings.size
+  claim are_in_their_buckets(@queues, @settings, @serving)
+  claim are_in_start_order(@queues, @starts)
+
+spec fn are_in_their_buckets(queues: Queues, settings: [Setting], now: Tick) -> Bool {
+  require queues.timer_count() == settings.size
+
+  every timer in 0..settings.size {
+    if queues.bucket_of(timer) is some(bucket) {
+      bucket == buckets.plain_holding(settings[timer].due, now)
+    }
+  }
+}
+
+spec fn are_in_start_order(queues: Queues, starts: Order) -> Bool {
+  require queues.timer_count() == starts.turns.size
+
+  every a in 0..queues.timer_count() {
+    every b in 0..queues.timer_count() {
+      if queues.bucket_of(a) is not none
+          and queues.bucket_of(a) == queues.bucket_of(b)
+          and queues.turn(a) < queues.turn(b) {
+        starts.turns[a] < starts.turns[b]
+      }
+    }
+  }
+}
+
+pub spec fn Wheel.timer_count(self) -> Int { @settings.size }
+
+pub spec fn Wheel.is_pending(self, timer: TimerId) -> Bool {
+  timer < @timer_count() and @queues.bucket_of(timer) is not none
+}
+
+// How many more ticks have to pass before the timer is due.
+pub spec fn Wheel.wait(self, timer: TimerId) -> Int {
+  require timer < @timer_count()
+
+  ticks_until(@settings[timer].due, @serving)
+}
+
+pub spec fn Wheel.period(self, timer: TimerId) -> Span? {
+  require timer < @timer_count()
+
+  @settings[timer].period
+}
+
+// A timer that was set later has a higher turn.
+pub spec fn Wheel.turn(self, timer: TimerId) -> Int {
+  require timer < @timer_count()
+
+  @starts.turns[timer]
+}
+
+// Whether the timer was set just now, after every other.
+pub spec fn Wheel.has_just_set(self, timer: TimerId, delay: Span, period: Span?) -> Bool {
+  @is_pending(timer)
+    and @wait(timer) == delay
+    and @period(timer) == period
+    and every other in 0..@timer_count() { other == timer or @turn(other) < @turn(timer) }
+}
+
+// Whether all that has happened to the timers, with at most one exception, is that time has passed.
+pub spec fn Wheel.follows(self, before: Wheel, exception: TimerId?) -> Bool {
+  @timer_count() == before.timer_count() and every timer in 0..@timer_count() {
+    if exception != timer {
+      @is_pending(timer) == before.is_pending(timer)
+        and if @is_pending(timer) {
+          @wait(timer) == before.wait(timer) - ticks_until(@serving, before.serving)
+            and @period(timer) == before.period(timer)
+            and @turn(timer) == before.turn(timer)
+        }
+    }
+  }
+}
+
+// Whether the timer is the earliest that's pending, and the first that was set for its tick.
+pub spec fn Wheel.is_next(self, timer: TimerId) -> Bool {
+  @is_pending(timer) and every other in 0..@timer_count() {
+    if other != timer and @is_pending(other) {
+      @wait(timer) < @wait(other) or (@wait(timer) == @wait(other) and @turn(timer) < @turn(other))
+    }
+  }
+}
+
+// Whether the timer, having fired, is set again if it repeats and is otherwise no longer pending.
+pub spec fn Wheel.has_fired(self, before: Wheel, timer: TimerId) -> Bool {
+  before.is_pending(timer)
+    and if before.period(timer) is some(period) {
+      @has_just_set(timer, period, period)
+    } else {
+      not @is_pending(timer)
+    }
 }
 
 // Makes a wheel for the timers in 0..timer_count, none of which is pending.
 pub fn Wheel.new(now: Tick, timer_count: Size) -> Wheel {
+  claim result.serving == now and result.timer_count() == timer_count
+  claim every timer in 0..timer_count { not result.is_pending(timer) }
+
   Wheel {
     serving: now,
     steps: 0,
     settings: List.filled(timer_count, Setting { due: now, period: none }),
     queues: Queues.new(timer_count),
+    starts: proof_only(order.initial(timer_count)),
   }
 }
 
 // Sets a timer, in place of any earlier setting.
 pub fn Wheel.start(edit self, timer: TimerId, delay: Span, period: Span?) {
+  claim @has_just_set(timer, delay, period)
+  claim @serving == old @serving and @follows(old self, exception: timer)
+
   @cancel(timer)
   due = @serving +% delay
   @settings[timer] = Setting { due, period }
   @queues.push(buckets.holding(due, @serving), timer)
+  @starts = proof_only(@starts.with_last(timer))
   @steps += 1
 }
 
 pub fn Wheel.cancel(edit self, timer: TimerId) {
+  claim not @is_pending(timer)
+  claim @serving == old @serving and @follows(old self, exception: timer)
+
   if @queues.bucket_of(timer) is none { return }
   @queues.remove(timer)
   @steps += 1
@@ -43,7 +150,28 @@ pub fn Wheel.cancel(edit self, timer: TimerId) {
 // Fires one timer, or returns none once the wheel has caught up with the counter's reading, `now`.
 // Timers leave one at a time, so the caller can still cancel another that's due on the same tick.
 pub fn Wheel.next_firing(edit self, now: Tick) -> Firing? {
+  // The timer that fires is the next in order, and exactly its wait has passed.
+  claim if result is some(firing) {
+    (old self).is_next(firing.timer)
+      and firing.tick == @serving
+      and (old self).wait(firing.timer) == ticks_until(firing.tick, old @serving)
+      and (old self).wait(firing.timer) <= ticks_until(now, old @serving)
+      and @has_fired(old self, firing.timer)
+  }
+
+  // No timer that's due is left behind.
+  claim if result is none {
+    @serving == now and every timer in 0..@timer_count() {
+      if @is_pending(timer) { @wait(timer) > 0 }
+    }
+  }
+
+  claim @follows(old self, exception: result?.timer)
+
   while @queues.lowest_occupied() is some(bucket) {
+    invariant @follows(old self, exception: none)
+    invariant ticks_until(@serving, old @serving) <= ticks_until(now, old @serving)
+
     @steps += 1
     wait = buckets.opens_in(bucket, @serving)
     if wait > now -% @serving { break }
@@ -56,11 +184,27 @@ pub fn Wheel.next_firing(edit self, now: Tick) -> Firing? {
     @cascade(bucket)
   }
 
+  // The rest of the way, no timer's bucket opens, so each stays where it is.
+  prove every timer in 0..@timer_count() {
+    if @queues.bucket_of(timer) is some(bucket) {
+      ticks_until(now, @serving) < buckets.plain_opens_in(bucket, @serving)
+    }
+  }
+
+  prove are_in_their_buckets(@queues, @settings, now)
+  prove every timer in 0..@timer_count() {
+    if @is_pending(timer) { (old self).wait(timer) > ticks_until(now, old @serving) }
+  }
+
   @serving = now
   none
 }
 
 fn Wheel.fire_first(edit self, bucket: Bucket) -> Firing {
+  claim (old @queues).first(bucket) == result.timer and result.tick == @serving
+  claim @has_fired(old self, result.timer)
+  claim @serving == old @serving and @follows(old self, exception: result.timer)
+
   timer = @queues.first(bucket) else panic("an occupied bucket has a timer")
   if @settings[timer].period is some(period) {
     @start(timer, period, period)
@@ -74,8 +218,34 @@ fn Wheel.fire_first(edit self, bucket: Bucket) -> Firing {
 // Moves on to where the lowest occupied bucket opens, and spreads its timers over finer buckets.
 // Those are all empty, so each ends up in the order that its timers were set.
 fn Wheel.cascade(edit self, bucket: Bucket) {
+  proved require @queues.lowest_occupied() == bucket and not buckets.is_finest(bucket)
+
+  claim ticks_until(@serving, old @serving) == buckets.plain_opens_in(bucket, old @serving)
+  claim @follows(old self, exception: none)
+
   @serving +%= u32(buckets.opens_in(bucket, @serving))
   while @queues.first(bucket) is some(timer) {
+    invariant @queues.timer_count() == @settings.size
+    invariant every id in 0..@settings.size {
+      if (old @queues).bucket_of(id) == bucket {
+        @queues.bucket_of(id) == bucket
+          or @queues.bucket_of(id) == buckets.plain_holding(@settings[id].due, @serving)
+      } else {
+        @queues.bucket_of(id) == (old @queues).bucket_of(id)
+      }
+    }
+
+    invariant are_in_start_order(@queues, @starts)
+    invariant every moved in 0..@settings.size {
+      every left in 0..@settings.size {
+        if @queues.bucket_of(moved) is some(finer)
+            and finer < bucket
+            and @queues.bucket_of(left) == bucket {
+          @starts.turns[moved] < @starts.turns[left]
+        }
+      }
+    }
+
     @queues.remove(timer)
     @queues.push(buckets.holding(@settings[timer].due, @serving), timer)
     @steps += 2
