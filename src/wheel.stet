@@ -111,6 +111,24 @@ pub spec fn Wheel.has_fired(self, before: Wheel, timer: TimerId) -> Bool {
     }
 }
 
+// What `next_firing` has to do, given the counter's reading.
+pub spec fn Wheel.has_answered(self, before: Wheel, now: Tick, answer: Firing?) -> Bool {
+  @follows(before, exception: answer?.timer)
+    and if answer is some(firing) {
+      // The timer that fires is the next in order, and exactly its wait has passed.
+      before.is_next(firing.timer)
+        and firing.tick == @serving
+        and before.wait(firing.timer) == ticks_until(firing.tick, before.serving)
+        and before.wait(firing.timer) <= ticks_until(now, before.serving)
+        and @has_fired(before, firing.timer)
+    } else {
+      // No timer that's due is left behind.
+      @serving == now and every timer in 0..@timer_count() {
+        if @is_pending(timer) { @wait(timer) > 0 }
+      }
+    }
+}
+
 // Makes a wheel for the timers in 0..timer_count, none of which is pending.
 pub fn Wheel.new(now: Tick, timer_count: Size) -> Wheel {
   claim result.serving == now and result.timer_count() == timer_count
@@ -150,23 +168,12 @@ pub fn Wheel.cancel(edit self, timer: TimerId) {
 // Fires one timer, or returns none once the wheel has caught up with the counter's reading, `now`.
 // Timers leave one at a time, so the caller can still cancel another that's due on the same tick.
 pub fn Wheel.next_firing(edit self, now: Tick) -> Firing? {
-  // The timer that fires is the next in order, and exactly its wait has passed.
+  claim @has_answered(old self, now, result)
+
+  // Whatever the order, a timer that's canceled or still has time to wait doesn't fire.
   claim if result is some(firing) {
-    (old self).is_next(firing.timer)
-      and firing.tick == @serving
-      and (old self).wait(firing.timer) == ticks_until(firing.tick, old @serving)
-      and (old self).wait(firing.timer) <= ticks_until(now, old @serving)
-      and @has_fired(old self, firing.timer)
+    (old self).is_pending(firing.timer) and (old self).wait(firing.timer) <= now -% old @serving
   }
-
-  // No timer that's due is left behind.
-  claim if result is none {
-    @serving == now and every timer in 0..@timer_count() {
-      if @is_pending(timer) { @wait(timer) > 0 }
-    }
-  }
-
-  claim @follows(old self, exception: result?.timer)
 
   while @queues.lowest_occupied() is some(bucket) {
     invariant @follows(old self, exception: none)
