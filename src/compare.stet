@@ -108,6 +108,9 @@ fn Pair.advance<E>(edit self, span: Span, on_firing: fn(Instant, TimerId) fails 
 
 // Returns the answer that both sides gave, or fails with the earliest tick on which they differ.
 fn agreed(list: Firing?, wheel: Firing?, now: Tick) -> Firing? {
+  claim succeeds == (list == wheel)
+  claim if succeeds { result == list }
+
   if list == wheel { return list }
 
   tick = [list, wheel].filter_map(firing => firing?.tick).max_by(tick => ticks_ago(tick, now))
