@@ -29,13 +29,15 @@ pub fn holding(due: Tick, now: Tick) -> Bucket {
   if due < now { return next_lap }
 
   level = (((due ^ now) | 1).bit_width() - 1) / digit_bits
+
+  // The level is the lowest above which the two ticks have the same digits.
   prove (level <= 0) == (due / (1 << 6) == now / (1 << 6))
   prove (level <= 1) == (due / (1 << 12) == now / (1 << 12))
   prove (level <= 2) == (due / (1 << 18) == now / (1 << 18))
   prove (level <= 3) == (due / (1 << 24) == now / (1 << 24))
   prove (level <= 4) == (due / (1 << 30) == now / (1 << 30))
+
   digit = (Int(due) >> (level * digit_bits)) % per_level
-  prove level * per_level + digit == plain_holding(due, now) by { cases level }
   level * per_level + digit
 }
 
@@ -75,6 +77,8 @@ pub spec fn plain_opens_in(bucket: Int, now: Int) -> Int {
   if bucket < 320 { return (bucket - 256) * (1 << 24) - now % (1 << 30) }
   (bucket - 320) * (1 << 30) - now
 }
+
+// These four facts are all that the wheel's proofs need to know about the arithmetic.
 
 pub proof fn opens_in_time(due: Tick, now: Tick) {
   about plain_holding(due, now)

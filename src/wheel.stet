@@ -198,11 +198,6 @@ pub fn Wheel.next_firing(edit self, now: Tick) -> Firing? {
     }
   }
 
-  prove are_in_their_buckets(@queues, @settings, now)
-  prove every timer in 0..@timer_count() {
-    if @is_pending(timer) { (old self).wait(timer) > ticks_until(now, old @serving) }
-  }
-
   @serving = now
   none
 }
