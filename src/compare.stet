@@ -9,9 +9,9 @@ import ./wheel { Wheel }
 pub data Instant { elapsed: Int, reading: Tick }
 
 // What each side fired next on one tick. None means that it fired nothing more on that tick.
-pub data Difference { tick: Tick, list: TimerId?, wheel: TimerId? }
+data Difference { tick: Tick, list: Firing?, wheel: Firing? }
 
-pub data Mismatch { line_number: Int, at: Instant, list: TimerId?, wheel: TimerId? }
+pub data Mismatch { line_number: Int, at: Instant, list: Firing?, wheel: Firing? }
 
 // The counts stop at the mismatch, if there is one.
 pub data Outcome {
@@ -21,6 +21,9 @@ pub data Outcome {
   wheel_steps: Int,
   mismatch: Mismatch?,
 }
+
+// One move of the counter, which covers the `span` ticks up to and including `end`.
+type Move { end: Tick, span: Span }
 
 type Pair {
   counter: Counter,
@@ -98,8 +101,8 @@ fn perform(operation: Operation, edit list: TimerList, edit wheel: Wheel) {
 // Moves the counter, and has both sides catch up with it. Fails at their first Difference.
 fn Pair.advance<E>(edit self, span: Span, on_firing: fn(Instant, TimerId) fails E) {
   @now = Instant { elapsed: @now.elapsed + span, reading: @counter.advance(span) }
-  while agreed(@list.next_firing(), @wheel.next_firing(@now.reading), @now.reading)
-      is some(firing) {
+  move = Move { end: @now.reading, span }
+  while agreed(@list.next_firing(), @wheel.next_firing(move.end), move) is some(firing) {
     @firings += 1
     on_firing(@instant_of(firing.tick), firing.timer)
     for operation in @attached[firing.timer] { perform(operation, edit @list, edit @wheel) }
@@ -107,26 +110,32 @@ fn Pair.advance<E>(edit self, span: Span, on_firing: fn(Instant, TimerId) fails 
 }
 
 // Returns the answer that both sides gave, or fails with the earliest tick on which they differ.
-fn agreed(list: Firing?, wheel: Firing?, now: Tick) -> Firing? {
+fn agreed(list: Firing?, wheel: Firing?, move: Move) -> Firing? {
   claim succeeds == (list == wheel)
   claim if succeeds { result == list }
 
   if list == wheel { return list }
 
-  tick = [list, wheel].filter_map(firing => firing?.tick).max_by(tick => ticks_ago(tick, now))
-    else panic("answers that differ can't both be none")
-  fail Difference { tick, list: timer_on(tick, list), wheel: timer_on(tick, wheel) }
+  // A faulty side may fire a timer whose own tick is outside the move. It still fired during it.
+  named = [list, wheel].filter_map(firing => firing?.tick).filter(tick => move.covers(tick))
+  tick = named.max_by(tick => move.end -% tick) else move.end
+  fail Difference { tick, list: move.fired_by(tick, list), wheel: move.fired_by(tick, wheel) }
 }
 
-fn timer_on(tick: Tick, answer: Firing?) -> TimerId? {
-  if answer is some(firing) and firing.tick == tick { firing.timer } else { none }
+fn Move.covers(self, tick: Tick) -> Bool { @end -% tick < @span }
+
+// Leaves out a firing that belongs to a later tick of the move.
+fn Move.fired_by(self, tick: Tick, answer: Firing?) -> Firing? {
+  if answer is some(firing) and @covers(firing.tick) and firing.tick != tick {
+    none
+  } else {
+    answer
+  }
 }
 
-// This is negative for a tick that's still to come, which only a faulty side would name.
-fn ticks_ago(tick: Tick, now: Tick) -> Int { i32.wrap(now -% tick) }
-
+// The tick has to be one of the latest move's.
 fn Pair.instant_of(self, tick: Tick) -> Instant {
-  Instant { elapsed: @now.elapsed - ticks_ago(tick, @now.reading), reading: tick }
+  Instant { elapsed: @now.elapsed - Int(@now.reading -% tick), reading: tick }
 }
 
 fn Pair.outcome(self, mismatch: Mismatch?) -> Outcome {

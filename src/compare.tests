@@ -130,15 +130,35 @@ fn mismatch_if_list_says(answers: [Firing?]) -> Mismatch? {
 test "the first mismatch is found, whichever way the list goes wrong" {
   a = Firing { timer: 0, tick: 1 }
   b = Firing { timer: 1, tick: 1 }
-  due = Mismatch { line_number: 4, at: Instant { elapsed: 4, reading: 1 }, list: none, wheel: 0 }
+  due = Mismatch { line_number: 4, at: Instant { elapsed: 4, reading: 1 }, list: none, wheel: a }
 
   // Out of order, lost, late and fired twice.
-  expect mismatch_if_list_says([b]) == Mismatch { ..due, list: 1 }
+  expect mismatch_if_list_says([b]) == Mismatch { ..due, list: b }
   expect mismatch_if_list_says([none]) == due
-  expect mismatch_if_list_says([a, Firing { ..b, tick: 2 }]) == Mismatch { ..due, wheel: 1 }
-  expect mismatch_if_list_says([a, b, b]) == Mismatch { ..due, list: 1, wheel: none }
+  expect mismatch_if_list_says([a, Firing { ..b, tick: 2 }]) == Mismatch { ..due, wheel: b }
+  expect mismatch_if_list_says([a, b, b]) == Mismatch { ..due, list: b, wheel: none }
 
   // Early, on the other side of the wrap.
-  expect mismatch_if_list_says([Firing { ..a, tick: 0xffff_ffff }])
-    == Mismatch { ..due, at: Instant { elapsed: 2, reading: 0xffff_ffff }, list: 0, wheel: none }
+  early = Firing { ..a, tick: 0xffff_ffff }
+  expect mismatch_if_list_says([early]) == Mismatch {
+    ..due,
+    at: Instant { elapsed: 2, reading: 0xffff_ffff },
+    list: early,
+    wheel: none,
+  }
+}
+
+test "a firing whose deadline is outside the move is reported when it happened" {
+  stray = Firing { timer: 0, tick: each(u32(90), 0, 0xffff_ff00) }
+  Legacy.next_firing.answer_next(stray)
+  expect run(script.parse("start a 90\ntick 100"), (_, _) => {}).mismatch
+    == Mismatch { line_number: 2, at: Instant { elapsed: 1, reading: 1 }, list: stray, wheel: none }
+
+  Legacy.next_firing.answer_next(stray)
+  expect run(script.parse("start a 90\nstart b 5\njump 10"), (_, _) => {}).mismatch == Mismatch {
+    line_number: 3,
+    at: Instant { elapsed: 5, reading: 5 },
+    list: stray,
+    wheel: Firing { timer: 1, tick: 5 },
+  }
 }

@@ -1,7 +1,7 @@
 // Puts a comparison's results into words.
 
 import ./compare { Instant, Mismatch, Outcome }
-import ./ticks { TimerId }
+import ./ticks { Firing }
 
 pub fn firing_line(at: Instant, name: Str) -> Text { "{when(at)}: {name}\n" }
 
@@ -21,13 +21,19 @@ fn when(at: Instant) -> Text { "tick {at.elapsed} (counter {at.reading})" }
 fn mismatch_lines(mismatch: Mismatch, names: [Text]) -> Text {
   """
     The first mismatch is at {when(mismatch.at)}, during line {mismatch.line_number}:
-      the list {action(mismatch.list, names)}
-      the wheel {action(mismatch.wheel, names)}
+      the list {action(mismatch.list, mismatch.at, names)}
+      the wheel {action(mismatch.wheel, mismatch.at, names)}
     """
 }
 
-fn action(timer: TimerId?, names: [Text]) -> Text {
-  if timer is some(id) { "fired {names[id]}" } else { "had nothing to fire" }
+fn action(answer: Firing?, at: Instant, names: [Text]) -> Text {
+  firing = answer else return "had nothing to fire"
+  fired = "fired {names[firing.timer]}"
+  if firing.tick == at.reading {
+    fired
+  } else {
+    "{fired}, which it had due at counter {firing.tick}"
+  }
 }
 
 fn work_line(list_steps: Int, wheel_steps: Int) -> Text {

@@ -4,3 +4,6 @@ test work_line {
   3, 1         => "Steps of work: list 3, wheel 1, saved 2 (66.6%)."
   1_000_000, 2 => "Steps of work: list 1,000,000, wheel 2, saved 999,998 (99.9%)."
 }
+
+expect action(Firing { timer: 0, tick: 40 }, Instant { elapsed: 1, reading: 7 }, ["reply"])
+  == "fired reply, which it had due at counter 40"
