@@ -19,3 +19,14 @@
 4. Jumping the clock forward gives the same firings as advancing it one tick at a time.
 5. The command says that the list and the wheel agree only if they fired the same timers on the same
    ticks in the same order. Otherwise it reports the first difference.
+
+## Other rules
+- The whole script is read before any of it runs, so one with a mistake prints no firings.
+- A timer's attached operations run in the order they were attached, and before the next timer
+  fires. They stay attached when it's canceled or restarted.
+- A repeating timer is set again before its attached operations run, so they can cancel or restart it.
+- A repeating timer fires once for each period that a jump covers.
+- A jump of more than 2,147,483,647 ticks is made in several moves, since the counter can't show it
+  in one. A script can run for at most 2^63 - 1 ticks in all.
+- Timers that are still pending when the script ends never fire, and aren't compared.
+- A script is UTF-8, and a name can't have `#` or a character that's unsafe to print.
