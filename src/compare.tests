@@ -38,6 +38,14 @@ test "attached operations run in order, from the line that attaches them" {
   expect firings_of("repeat a 2; tick 2; on a start b 1; tick 3") == "a@2 a@4 b@5"
 }
 
+test "setting the longest delay doesn't hold up a timer that's due on the same tick" {
+  move = each("tick", "jump")
+  expect firings_of("start a 5; start b 5; on a start c 2147483647; {move} 6; jump 2147483646")
+    == "a@5 b@5 c@2147483652"
+  expect firings_of("repeat a 2147483647; start b 2147483647; jump 2147483646; {move} 2")
+    == "a@2147483647 b@2147483647"
+}
+
 test "a jump can go round the counter more than once" {
   expect firings_of("counter 4294967295; repeat a 2000000000; jump 9000000000")
     == "a@2000000000 a@4000000000 a@6000000000 a@8000000000"

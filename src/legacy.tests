@@ -56,6 +56,23 @@ test "the longest delay isn't taken for a deadline in the past" {
   expect firings(edit list) == [(0, max_span + 7)]
 }
 
+test "two deadlines that are the longest delay apart keep their order" {
+  start: Tick = each(0, 0x7fff_fffb, 0x8000_0000, 0xffff_fffb, 0xffff_ffff)
+  var counter = Counter.starting_at(start), list = TimerList.open(counter, 3)
+  list.start(0, 5, none)
+  list.start(1, 5, none)
+  due = counter.advance(5)
+  expect list.next_firing() == Firing { timer: 0, tick: due }
+
+  // A deadline is only this far from another while that one is due and has yet to fire.
+  list.start(2, max_span, none)
+  expect firings(edit list) == [(1, due)]
+  _ = counter.advance(max_span - 1)
+  expect firings(edit list) == []
+  _ = counter.advance(1)
+  expect firings(edit list) == [(2, due +% max_span)]
+}
+
 test "each start walks past the earlier deadlines" {
   counter = Counter.starting_at(0)
   var list = TimerList.open(counter, 4)
