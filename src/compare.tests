@@ -1,6 +1,7 @@
 // These tests run the real C code.
 import random
 import ./legacy { Legacy }
+import ./model
 import ./script { Line }
 
 // Returns each firing as its tick and its timer, having checked that the two sides agreed.
@@ -49,6 +50,23 @@ test "setting the longest delay doesn't hold up a timer that's due on the same t
 test "a jump can go round the counter more than once" {
   expect firings_of("counter 4294967295; repeat a 2000000000; jump 9000000000")
     == "a@2000000000 a@4000000000 a@6000000000 a@8000000000"
+}
+
+test "a timer with the longest period goes on repeating" {
+  expect firings_of("repeat a 2147483647; jump 8589934588")
+    == "a@2147483647 a@4294967294 a@6442450941 a@8589934588"
+}
+
+test "a timer keeps every operation that's attached to it" {
+  others = List.filled_by(300, number => "t{number}")
+  attaching = others.map(name => "on a start {name} 1").join("; ")
+  expect firings_of("{attaching}; start a 1; tick 2")
+    == "a@1 " + others.map(name => "{name}@2").join(" ")
+}
+
+test "a long tick runs to its end, one tick at a time" {
+  expect firings_of("repeat a 2500; start b 5001; tick 5000") == "a@2500 a@5000"
+  expect Legacy.advance.calls.size == 5000
 }
 
 data Pending { timer: TimerId, due: Int, period: Int? }
@@ -123,8 +141,23 @@ test "ticking and jumping both give the model's firings" (seed: u32, ticks_to_wr
 
   first_reading = u32.max_value() - ticks_to_wrap
   expected = model_trace(ticking)
+  expect model.after(ticking.map(line => line.command)).fired == expected
   expect trace_of(Script { first_reading, names, lines: ticking }) == expected
   expect trace_of(Script { first_reading, names, lines: jumping }) == expected
+}
+
+// A slip in the parser or the driver reaches both sides alike, so only a model can show it.
+test "a script of any scale gives the model's firings" (first_reading: Tick, seed: u32) {
+  var rng = random.new(seed), fired = List<(Int, u32, Text)>()
+  commands = model.any_commands(edit rng, 100)
+  parsed = script.parse(model.script_text(first_reading, commands))
+  outcome = run(parsed, (at, timer) => fired.push((at.elapsed, at.reading, parsed.names[timer])))
+
+  expected = model.after(commands)
+  expect fired
+    == expected.fired.map(((tick, timer)) => (tick, u32.wrap(first_reading + tick), "{timer}"))
+  expect outcome.mismatch is none
+  expect outcome.ticks == expected.now and outcome.firings == expected.fired.size
 }
 
 // Has the list give these answers first, where the wheel fires a and then b on the counter's

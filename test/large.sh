@@ -16,3 +16,7 @@ awk 'BEGIN {
   print "jump 2147483647"
 }' | "$PROGRAM" --trace > out
 awk '/^tick/ { n++; if ($2 != n * 10000 || $5 != n) exit 1 } END { if (n != 200000) exit 1 }' out
+
+# A long run of single ticks, across the wrap, goes on to its very last tick.
+printf 'counter 4294900000\nrepeat a 100000\nstart b 300001\ntick 300000\n' | "$PROGRAM" > out
+grep -qx 'The list and the wheel agree on 3 firings in 300,000 ticks\.' out

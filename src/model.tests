@@ -1,0 +1,146 @@
+// A plain model of a whole run, and scripts of every scale to try it on. Its time never wraps, and
+// it passes straight from one deadline to the next, so a script can run for many laps.
+import random
+import ./script { Command, Operation }
+import ./ticks { Span, Tick, TimerId, max_span }
+
+pub data Pending { timer: TimerId, due: Int, period: Int? }
+
+pub data Model {
+  now: Int = 0,
+  pending: List<Pending> = [],  // In the order they were set.
+  attached: List<(TimerId, Operation)> = [],
+  fired: List<(Int, TimerId)> = [],  // Each firing's tick and timer.
+}
+
+pub fn after(commands: [Command]) -> Model {
+  var model = Model {}
+  for command in commands { model.obey(command) }
+  model
+}
+
+pub fn Model.obey(edit self, command: Command) {
+  match command {
+    :perform(operation) => @perform(operation)
+    :attach(timer, operation) => @attached.push((timer, operation))
+    :tick(count) | :jump(count) => {
+      end = @now + count
+      while @fire_next(end) {}
+      @now = end
+    }
+  }
+}
+
+fn Model.perform(edit self, operation: Operation) {
+  match operation {
+    :start(timer, _) | :repeat(timer, _) | :cancel(timer) => @pending.retain(p => p.timer != timer)
+  }
+
+  match operation {
+    :start(timer, delay) => @pending.push(Pending { timer, due: @now + delay, period: none })
+    :repeat(timer, period) =>
+      @pending.push(Pending { timer, due: @now + period, period: Int(period) })
+    :cancel(_) => {}
+  }
+}
+
+// Returns false if nothing is due by `end`.
+fn Model.fire_next(edit self, end: Int) -> Bool {
+  due = @pending.map(entry => entry.due).min() else return false
+  if due > end { return false }
+
+  entry = @pending.remove(@pending.find_where(p => p.due == due) else panic("it was just seen"))
+  @now = due
+  @fired.push((due, entry.timer))
+  if entry.period is some(period) { @pending.push(Pending { ..entry, due: due + period }) }
+  for (_, operation) in @attached.filter(((timer, _)) => timer == entry.timer) {
+    @perform(operation)
+  }
+
+  true
+}
+
+pub const timer_count = 12
+
+// A number of any scale from 1 to 2^max_bits, which is often next to a power of two.
+fn any_length(edit rng: random.Rng, max_bits: Int) -> Int {
+  scale = 1 << rng.below(max_bits + 1)
+  max(1, if rng.chance(0.5) { scale + rng.between(-1, 1) } else { rng.below(scale) })
+}
+
+// Ties and the longest delay are rare by chance, so this aims for them.
+pub fn Model.any_span(self, edit rng: random.Rng) -> Span {
+  tie = rng.choice(@pending.filter_map(entry => Span.of(entry.due - @now)))
+  match rng.below(6) {
+    0 | 1 if tie is some(span) => span
+    2 => u32(max_span - rng.below(2))
+    3 => u32(rng.between(1, max_span))
+    else => u32(min(any_length(edit rng, 31), max_span))
+  }
+}
+
+fn Model.any_operation(self, edit rng: random.Rng) -> Operation {
+  timer = rng.below(timer_count)
+  match rng.below(4) {
+    0 => :cancel(timer)
+    1 => :repeat(timer, @any_span(edit rng))
+    else => :start(timer, @any_span(edit rng))
+  }
+}
+
+// Up to four laps, and often to within a tick of a deadline. A move that would fire more than a few
+// timers is cut short, so that a short period doesn't make it take hours.
+fn Model.any_move(self, edit rng: random.Rng) -> Command {
+  var count = match rng.below(3) {
+    0 if rng.choice(@pending) is some(entry) => entry.due - @now + rng.between(-1, 1)
+    1 => rng.below(1 << 34)
+    else => any_length(edit rng, 34)
+  }
+
+  var ahead = Model { ..self, fired: [] }
+  while ahead.fire_next(@now + count) {
+    if ahead.fired.size == 12 { count = ahead.now - @now }
+  }
+
+  if count <= 70 and rng.chance(0.7) { :tick(count) } else { :jump(count) }
+}
+
+pub fn any_commands(edit rng: random.Rng, count: Size) -> List<Command> {
+  var model = Model {}, commands = List<Command>()
+  for _ in 0..count {
+    command: Command = match rng.below(6) {
+      0 | 1 => model.any_move(edit rng)
+      // Timer 0 gets half of these, so that one timer has many.
+      2 => {
+        timer = if rng.chance(0.5) { 0 } else { rng.below(timer_count) }
+        :attach(timer, model.any_operation(edit rng))
+      }
+      else => :perform(model.any_operation(edit rng))
+    }
+
+    model.obey(command)
+    commands.push(command)
+  }
+
+  commands
+}
+
+fn operation_text(operation: Operation) -> Text {
+  match operation {
+    :start(timer, delay) => "start {timer} {delay}"
+    :repeat(timer, period) => "repeat {timer} {period}"
+    :cancel(timer) => "cancel {timer}"
+  }
+}
+
+// Writes a script in which each timer's name is its number.
+pub fn script_text(first_reading: Tick, commands: [Command]) -> Text {
+  lines = commands.map(command => match command {
+    :perform(operation) => operation_text(operation)
+    :attach(timer, operation) => "on {timer} {operation_text(operation)}"
+    :tick(count) => "tick {count}"
+    :jump(count) => "jump {count}"
+  })
+
+  "counter {first_reading}\n{lines.join("\n")}"
+}
