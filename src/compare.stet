@@ -1,7 +1,7 @@
 // Runs a script on the old list and the wheel side by side, until they first disagree.
 
 import ./legacy { Counter, TimerList }
-import ./script { Command, Operation, Script }
+import ./script { Command, Line, Operation, Script }
 import ./ticks { Firing, Span, Tick, TimerId }
 import ./wheel { Wheel }
 
@@ -37,19 +37,7 @@ type Pair {
 // Calls `on_firing` with each firing that the two agree on.
 pub fn run<E>(script: Script, on_firing: fn(Instant, TimerId) fails E) -> Outcome {
   var pair = Pair.new(script.first_reading, script.names.size)
-  for line in script.lines {
-    pair.obey(line.command, on_firing) catch Difference(difference) {
-      at = pair.instant_of(difference.tick)
-      return pair.outcome(Mismatch {
-        line_number: line.number,
-        at,
-        list: difference.list,
-        wheel: difference.wheel,
-      })
-    }
-  }
-
-  pair.outcome(none)
+  pair.run(script.lines, on_firing)
 }
 
 fn Pair.new(reading: Tick, timer_count: Size) -> Pair {
@@ -62,6 +50,21 @@ fn Pair.new(reading: Tick, timer_count: Size) -> Pair {
     attached: List.filled(timer_count, List<Operation>()),
     now: Instant { elapsed: 0, reading },
   }
+}
+
+fn Pair.run<E>(edit self, lines: [Line], on_firing: fn(Instant, TimerId) fails E) -> Outcome {
+  for line in lines {
+    @obey(line.command, on_firing) catch Difference(difference) {
+      return @outcome(Mismatch {
+        line_number: line.number,
+        at: @instant_of(difference.tick),
+        list: difference.list,
+        wheel: difference.wheel,
+      })
+    }
+  }
+
+  @outcome(none)
 }
 
 fn Pair.obey<E>(edit self, command: Command, on_firing: fn(Instant, TimerId) fails E) {

@@ -1,8 +1,7 @@
 // These tests run the real C code.
 import random
 import ./legacy { Legacy }
-import ./model
-import ./script { Line }
+import ./model { Model }
 
 // Returns each firing as its tick and its timer, having checked that the two sides agreed.
 fn trace_of(parsed: Script) -> List<(Int, TimerId)> {
@@ -149,7 +148,7 @@ test "ticking and jumping both give the model's firings" (seed: u32, ticks_to_wr
 // A slip in the parser or the driver reaches both sides alike, so only a model can show it.
 test "a script of any scale gives the model's firings" (first_reading: Tick, seed: u32) {
   var rng = random.new(seed), fired = List<(Int, u32, Text)>()
-  commands = model.any_commands(edit rng, 100)
+  commands = Model {}.any_commands(edit rng, 100)
   parsed = script.parse(model.script_text(first_reading, commands))
   outcome = run(parsed, (at, timer) => fired.push((at.elapsed, at.reading, parsed.names[timer])))
 
@@ -201,5 +200,178 @@ test "a firing whose deadline is outside the move is reported when it happened" 
     at: Instant { elapsed: 5, reading: 5 },
     list: stray,
     wheel: Firing { timer: 1, tick: 5 },
+  }
+}
+
+fn numbered(commands: [Command]) -> List<Line> {
+  List.filled_by(commands.size, at => Line { number: at + 1, command: commands[at] })
+}
+
+// What a run has to report, given each side's firings. This knows nothing of moves or of the wrap.
+fn expected_mismatch(
+  first_reading: Tick,
+  lines: [Line],
+  list: [(Int, TimerId)],
+  wheel: [(Int, TimerId)],
+) -> (Int, Mismatch?) {
+  var same = 0
+  while same < list.size and list[same] == wheel.get(same) { same += 1 }
+  tick =
+    [list.get(same), wheel.get(same)].filter_map(next => next?.0).min() else return (same, none)
+
+  var ticks_run = 0, at = -1
+  while ticks_run < tick {
+    at += 1
+    if lines[at].command is :tick(count) | :jump(count) { ticks_run += count }
+  }
+
+  reading = u32.wrap(first_reading + tick)
+  mismatch = Mismatch {
+    line_number: lines[at].number,
+    at: Instant { elapsed: tick, reading },
+    list: firing_on(tick, reading, list.get(same)),
+    wheel: firing_on(tick, reading, wheel.get(same)),
+  }
+
+  (same, mismatch)
+}
+
+fn firing_on(tick: Int, reading: Tick, next: (Int, TimerId)?) -> Firing? {
+  (due, timer) = try next
+  if due == tick { Firing { timer, tick: reading } } else { none }
+}
+
+type Side = list | wheel
+
+// A setting that only one side has. With no delay, that side has lost the timer.
+data Slip { timer: TimerId, delay: Span?, period: Span? }
+
+// Has a timer fire early, late, out of order, never, unasked, or at the wrong period.
+fn any_slip(edit rng: random.Rng, sound: Model) -> Slip {
+  entry = rng.choice(sound.pending)
+  if entry is some(pending) and rng.chance(0.8) {
+    wait = pending.due - sound.now
+    delay: Span? = if rng.chance(0.2) { none } else { Span.of(wait + rng.between(-1, 1)) }
+    period: Span? = if rng.chance(0.5) { sound.any_span(edit rng) } else { none }
+    Slip { timer: pending.timer, delay, period }
+  } else {
+    Slip { timer: rng.below(model.timer_count), delay: sound.any_span(edit rng), period: none }
+  }
+}
+
+fn Pair.slip(edit self, side: Side, slip: Slip) {
+  match (side, slip.delay) {
+    (:list, some(delay)) => @list.start(slip.timer, delay, slip.period)
+    (:list, none) => @list.cancel(slip.timer)
+    (:wheel, some(delay)) => @wheel.start(slip.timer, delay, slip.period)
+    (:wheel, none) => @wheel.cancel(slip.timer)
+  }
+}
+
+fn with_slip(sound: Model, slip: Slip) -> Model {
+  var pending = sound.pending.filter(entry => entry.timer != slip.timer)
+  if slip.delay is some(delay) {
+    period = slip.period.map(span => Int(span))
+    pending.push(model.Pending { timer: slip.timer, due: sound.now + delay, period })
+  }
+
+  Model { ..sound, pending }
+}
+
+test "a slip on either side is reported where it first shows" (
+  first_reading: Tick,
+  seed: u32,
+  side: Side,
+) {
+  var rng = random.new(seed)
+  opening = Model {}.any_commands(edit rng, 30)
+  var sound = model.after(opening)
+  ending = sound.any_commands(edit rng, 20)
+  slip = any_slip(edit rng, sound)
+
+  // The moves are only known to be short for the sound side, so the other stops once it must
+  // differ.
+  var faulty = with_slip(sound, slip)
+  for command in ending { sound.obey(command) }
+  faulty.max_firings = sound.fired.size + 1
+  for command in ending { faulty.obey(command) }
+
+  lines = numbered(opening + ending)
+  var pair = Pair.new(first_reading, model.timer_count), fired = List<(Int, TimerId)>()
+  _ = pair.run(lines[..opening.size], (at, timer) => fired.push((at.elapsed, timer)))
+  pair.slip(side, slip)
+  outcome = pair.run(lines[opening.size..], (at, timer) => fired.push((at.elapsed, timer)))
+
+  (same, mismatch) = match side {
+    :list => expected_mismatch(first_reading, lines, faulty.fired, sound.fired)
+    :wheel => expected_mismatch(first_reading, lines, sound.fired, faulty.fired)
+  }
+
+  expect outcome.mismatch == mismatch
+  expect fired == sound.fired[..same] and outcome.firings == same
+  expect outcome.ticks == (mismatch?.at.elapsed else sound.now)
+}
+
+test "a fault of the wheel's is found in the second move of a jump" {
+  parsed = script.parse("counter 7\nrepeat a 2000000000\njump 9000000000\njump 1")
+  var pair = Pair.new(parsed.first_reading, 1)
+  _ = pair.run(parsed.lines[..1], (_, _) => {})
+  pair.wheel.start(0, 2_000_000_000, 1_999_999_999)
+
+  outcome = pair.run(parsed.lines[1..], (_, _) => {})
+  expect outcome.firings == 1 and outcome.ticks == 3_999_999_999
+  expect outcome.mismatch == Mismatch {
+    line_number: 3,
+    at: Instant { elapsed: 3_999_999_999, reading: 4_000_000_006 },
+    list: none,
+    wheel: Firing { timer: 0, tick: 4_000_000_006 },
+  }
+}
+
+// The real list, except that it keeps quiet about one firing, which can be any number of laps in.
+type ForgetfulList { firings_to_go: Int }
+
+ForgetfulList is Legacy {
+  forward starting_at, advance, open, start, cancel, steps
+
+  fn next_firing(edit self, edit list: TimerList) -> Firing? {
+    firing = try list.next_firing()
+    @firings_to_go -= 1
+    if @firings_to_go == -1 { list.next_firing() } else { firing }
+  }
+}
+
+fn check_losing_one(first_reading: Tick, commands: [Command], lost: Size) {
+  lines = numbered(commands)
+  wheel = model.after(commands).fired
+  (same, mismatch) =
+    expected_mismatch(first_reading, lines, wheel[..lost] + wheel[lost + 1..], wheel)
+  with Legacy = ForgetfulList { firings_to_go: lost } {
+    var pair = Pair.new(first_reading, model.timer_count)
+    outcome = pair.run(lines, (_, _) => {})
+    expect outcome.mismatch is not none and outcome.mismatch == mismatch
+    expect outcome.firings == same
+  }
+}
+
+test "a lost firing is found in any move of a long jump, on its first tick or its last" {
+  delay: Span = each(1, 1000, ticks.max_span)
+  commands: List<Command> = [
+    :tick(3),
+    :attach(0, :repeat(0, ticks.max_span)),
+    :perform(:start(0, delay)),
+    :jump(5 * ticks.max_span),
+    :jump(1),
+  ]
+
+  check_losing_one(0xffff_fff0, commands, lost: each(0..5))
+}
+
+test "a lost firing is found anywhere in a script" (first_reading: Tick, seed: u32) {
+  var rng = random.new(seed)
+  commands = Model {}.any_commands(edit rng, 40)
+  firings = model.after(commands).fired.size
+  if firings > 0 {
+    check_losing_one(first_reading, commands, lost: rng.below(firings))
   }
 }

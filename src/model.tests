@@ -11,6 +11,7 @@ pub data Model {
   pending: List<Pending> = [],  // In the order they were set.
   attached: List<(TimerId, Operation)> = [],
   fired: List<(Int, TimerId)> = [],  // Each firing's tick and timer.
+  max_firings: Int? = none,          // Nothing fires after this many.
 }
 
 pub fn after(commands: [Command]) -> Model {
@@ -47,7 +48,7 @@ fn Model.perform(edit self, operation: Operation) {
 // Returns false if nothing is due by `end`.
 fn Model.fire_next(edit self, end: Int) -> Bool {
   due = @pending.map(entry => entry.due).min() else return false
-  if due > end { return false }
+  if due > end or @fired.size == @max_firings { return false }
 
   entry = @pending.remove(@pending.find_where(p => p.due == due) else panic("it was just seen"))
   @now = due
@@ -105,8 +106,9 @@ fn Model.any_move(self, edit rng: random.Rng) -> Command {
   if count <= 70 and rng.chance(0.7) { :tick(count) } else { :jump(count) }
 }
 
-pub fn any_commands(edit rng: random.Rng, count: Size) -> List<Command> {
-  var model = Model {}, commands = List<Command>()
+// Returns commands that go on from where the model is.
+pub fn Model.any_commands(self, edit rng: random.Rng, count: Size) -> List<Command> {
+  var model = copy self, commands = List<Command>()
   for _ in 0..count {
     command: Command = match rng.below(6) {
       0 | 1 => model.any_move(edit rng)
