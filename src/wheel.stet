@@ -133,6 +133,8 @@ pub spec fn Wheel.has_answered(self, before: Wheel, now: Tick, answer: Firing?) 
 pub fn Wheel.new(now: Tick, timer_count: Size) -> Wheel {
   claim result.serving == now and result.timer_count() == timer_count
   claim every timer in 0..timer_count { not result.is_pending(timer) }
+  claim never panics
+  claim terminates
 
   Wheel {
     serving: now,
@@ -145,30 +147,40 @@ pub fn Wheel.new(now: Tick, timer_count: Size) -> Wheel {
 
 // Sets a timer, in place of any earlier setting.
 pub fn Wheel.start(edit self, timer: TimerId, delay: Span, period: Span?) {
+  require timer < @settings.size
+
   claim @has_just_set(timer, delay, period)
   claim @serving == old @serving and @follows(old self, exception: timer)
+  claim never panics except [too_many_steps]
+  claim terminates
 
   @cancel(timer)
   due = @serving +% delay
   @settings[timer] = Setting { due, period }
   @queues.push(buckets.holding(due, @serving), timer)
   @starts = proof_only(@starts.with_last(timer))
-  @steps += 1
+  add_steps(edit @steps, 1)
 }
 
 pub fn Wheel.cancel(edit self, timer: TimerId) {
+  require timer < @settings.size
+
   claim not @is_pending(timer)
   claim @serving == old @serving and @follows(old self, exception: timer)
+  claim never panics except [too_many_steps]
+  claim terminates
 
   if @queues.bucket_of(timer) is none { return }
   @queues.remove(timer)
-  @steps += 1
+  add_steps(edit @steps, 1)
 }
 
 // Fires one timer, or returns none once the wheel has caught up with the counter's reading, `now`.
 // Timers leave one at a time, so the caller can still cancel another that's due on the same tick.
 pub fn Wheel.next_firing(edit self, now: Tick) -> Firing? {
   claim @has_answered(old self, now, result)
+  claim never panics except [too_many_steps]
+  claim terminates
 
   // Whatever the order, a timer that's canceled or still has time to wait doesn't fire.
   claim if result is some(firing) {
@@ -178,8 +190,9 @@ pub fn Wheel.next_firing(edit self, now: Tick) -> Firing? {
   while @queues.lowest_occupied() is some(bucket) {
     invariant @follows(old self, exception: none)
     invariant ticks_until(@serving, old @serving) <= ticks_until(now, old @serving)
+    decreases ticks_until(now, @serving)
 
-    @steps += 1
+    add_steps(edit @steps, 1)
     wait = buckets.opens_in(bucket, @serving)
     if wait > now -% @serving { break }
 
@@ -224,6 +237,8 @@ fn Wheel.cascade(edit self, bucket: Bucket) {
 
   claim ticks_until(@serving, old @serving) == buckets.plain_opens_in(bucket, old @serving)
   claim @follows(old self, exception: none)
+  claim never panics except [too_many_steps]
+  claim terminates
 
   @serving +%= u32(buckets.opens_in(bucket, @serving))
   while @queues.first(bucket) is some(timer) {
@@ -248,8 +263,17 @@ fn Wheel.cascade(edit self, bucket: Bucket) {
       }
     }
 
+    decreases @queues.size_of(bucket)
+
     @queues.remove(timer)
     @queues.push(buckets.holding(@settings[timer].due, @serving), timer)
-    @steps += 2
+    add_steps(edit @steps, 2)
   }
 }
+
+fn add_steps(edit steps: Int, count: Size) {
+  steps = steps.checked_add(count) else too_many_steps()
+}
+
+// This is the wheel's only panic. At a step a nanosecond, it's 292 years away.
+fn too_many_steps() -> never { panic("the wheel has taken 2^63 steps") }
