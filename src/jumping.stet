@@ -30,6 +30,7 @@ pub spec fn are_alike(a: Wheel, b: Wheel) -> Bool {
 // Shows the wheel each reading up to `now` in turn, until a timer fires.
 fn tick_to_next_firing(edit wheel: Wheel, now: Tick) -> Firing? {
   claim wheel.has_answered(old wheel, now, result)
+  claim terminates
 
   var reading = wheel.serving
   loop {
@@ -37,6 +38,7 @@ fn tick_to_next_firing(edit wheel: Wheel, now: Tick) -> Firing? {
     invariant ticks_until(wheel.serving, old wheel.serving)
       <= ticks_until(reading, old wheel.serving)
     invariant ticks_until(reading, old wheel.serving) <= ticks_until(now, old wheel.serving)
+    decreases ticks_until(now, reading)
 
     firing = wheel.next_firing(reading)
     if firing is not none or reading == now { return firing }
@@ -49,6 +51,8 @@ pub fn jump_and_tick(edit jumping: Wheel, edit ticking: Wheel, now: Tick) -> (Fi
 
   claim result.0 == result.1
   claim are_alike(jumping, ticking)
+  claim jumping.has_answered(old jumping, now, result.0)
+  claim terminates
 
   (jumping.next_firing(now), tick_to_next_firing(edit ticking, now))
 }
@@ -56,7 +60,7 @@ pub fn jump_and_tick(edit jumping: Wheel, edit ticking: Wheel, now: Tick) -> (Fi
 pub fn start_on_both(edit a: Wheel, edit b: Wheel, timer: TimerId, delay: Span, period: Span?) {
   proved require are_alike(a, b)
 
-  claim are_alike(a, b)
+  claim are_alike(a, b) and a.has_just_set(timer, delay, period)
 
   a.start(timer, delay, period)
   b.start(timer, delay, period)
@@ -65,7 +69,7 @@ pub fn start_on_both(edit a: Wheel, edit b: Wheel, timer: TimerId, delay: Span, 
 pub fn cancel_on_both(edit a: Wheel, edit b: Wheel, timer: TimerId) {
   proved require are_alike(a, b)
 
-  claim are_alike(a, b)
+  claim are_alike(a, b) and not a.is_pending(timer)
 
   a.cancel(timer)
   b.cancel(timer)
