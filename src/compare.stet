@@ -1,6 +1,6 @@
 // Runs a script on the old list and the wheel side by side, until they first disagree.
 
-import ./legacy { Counter, TimerList }
+import ./legacy { Counter, Legacy, TimerList }
 import ./script { Command, Line, Operation, Script }
 import ./ticks { Firing, Span, Tick, TimerId }
 import ./wheel { Wheel }
@@ -53,7 +53,17 @@ fn Pair.new(reading: Tick, timer_count: Size) -> Pair {
 }
 
 fn Pair.run<E>(edit self, lines: [Line], on_firing: fn(Instant, TimerId) fails E) -> Outcome {
-  for line in lines {
+  // The lines are obeyed in order, and only a mismatch leaves any out.
+  claim before Pair.obey(_, command, _) { lines.get(Pair.obey.calls.size)?.command == command }
+  claim if succeeds and result.mismatch is none {
+    Pair.obey.calls.size == lines.size
+      and result.ticks == old @now.elapsed + lines.sum(line => line.command.ticks())
+  }
+
+  for done, line in lines {
+    invariant Pair.obey.calls.size == done
+    invariant @now.elapsed == old @now.elapsed + lines[..done].sum(each => each.command.ticks())
+
     @obey(line.command, on_firing) catch Difference(difference) {
       return @outcome(Mismatch {
         line_number: line.number,
@@ -68,6 +78,19 @@ fn Pair.run<E>(edit self, lines: [Line], on_firing: fn(Instant, TimerId) fails E
 }
 
 fn Pair.obey<E>(edit self, command: Command, on_firing: fn(Instant, TimerId) fails E) {
+  claim if succeeds { @now.elapsed == old @now.elapsed + command.ticks() }
+  claim before Pair.advance(_, span, _) {
+    command is :jump(_) or (command is :tick(_) and span == 1)
+  }
+
+  claim if command is :perform(operation) { perform.calls.size == 1 and perform(operation) called }
+  claim @attached
+    == if command is :attach(timer, operation) {
+      (old @attached).with_item_at(timer, (old @attached)[timer] + [operation])
+    } else {
+      old @attached
+    }
+
   match command {
     :perform(operation) => perform(operation, edit @list, edit @wheel)
     :attach(timer, operation) => @attached[timer].push(operation)
@@ -85,6 +108,18 @@ fn Pair.obey<E>(edit self, command: Command, on_firing: fn(Instant, TimerId) fai
 }
 
 fn perform(operation: Operation, edit list: TimerList, edit wheel: Wheel) {
+  claim match operation {
+    :start(timer, delay) =>
+      wheel.has_just_set(timer, delay, none) and Legacy.start(_, timer, delay, none) called
+    :repeat(timer, period) =>
+      wheel.has_just_set(timer, period, period) and Legacy.start(_, timer, period, period) called
+    :cancel(timer) => not wheel.is_pending(timer) and Legacy.cancel(_, timer) called
+  }
+
+  claim Legacy.start.calls.size + Legacy.cancel.calls.size == 1
+  claim wheel.serving == old wheel.serving
+    and wheel.follows(old wheel, exception: operation.timer())
+
   match operation {
     :start(timer, delay) => {
       list.start(timer, delay, none)
@@ -101,14 +136,31 @@ fn perform(operation: Operation, edit list: TimerList, edit wheel: Wheel) {
   }
 }
 
+fn perform_all(operations: [Operation], edit list: TimerList, edit wheel: Wheel) {
+  claim before perform(operation, _, _) { operations.get(perform.calls.size) == operation }
+  claim perform.calls.size == operations.size
+
+  for operation in operations { perform(operation, edit list, edit wheel) }
+}
+
 // Moves the counter, and has both sides catch up with it. Fails at their first Difference.
 fn Pair.advance<E>(edit self, span: Span, on_firing: fn(Instant, TimerId) fails E) {
+  claim @now.elapsed == old @now.elapsed + span and @attached == old @attached
+  claim Legacy.advance.calls.size == 1 and Legacy.advance(_, span) called
+
+  // Each firing's own operations are performed, once, before either side is asked for another.
+  claim before perform_all(operations, _, _) {
+    last agreed returned some(firing) and (old @attached).get(firing.timer) == operations
+  }
+
+  claim before Legacy.next_firing(_) { perform_all.calls.size == agreed.calls.size }
+
   @now = Instant { elapsed: @now.elapsed + span, reading: @counter.advance(span) }
   move = Move { end: @now.reading, span }
   while agreed(@list.next_firing(), @wheel.next_firing(move.end), move) is some(firing) {
     @firings += 1
     on_firing(@instant_of(firing.tick), firing.timer)
-    for operation in @attached[firing.timer] { perform(operation, edit @list, edit @wheel) }
+    perform_all(@attached[firing.timer], edit @list, edit @wheel)
   }
 }
 

@@ -5,6 +5,12 @@ import ./ticks { Span, Tick, TimerId }
 // What a line or a firing can do to a timer.
 pub type Operation = start(TimerId, Span) | repeat(TimerId, Span) | cancel(TimerId)
 
+pub spec fn Operation.timer(self) -> TimerId {
+  match self {
+    :start(timer, _) | :repeat(timer, _) | :cancel(timer) => timer
+  }
+}
+
 pub type TickCount = Int where it >= 0
 
 pub type Command =
@@ -12,6 +18,10 @@ pub type Command =
   | attach(TimerId, Operation)
   | tick(TickCount)
   | jump(TickCount)
+
+pub spec fn Command.ticks(self) -> Int {
+  if self is :tick(count) | :jump(count) { count } else { 0 }
+}
 
 pub data Line { number: Int, command: Command }
 
