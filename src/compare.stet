@@ -1,5 +1,6 @@
 // Runs a script on the old list and the wheel side by side, until they first disagree.
 
+import ./buckets { ticks_until }
 import ./legacy { Counter, Legacy, TimerList }
 import ./script { Command, Line, Operation, Script }
 import ./ticks { Firing, Span, Tick, TimerId }
@@ -36,6 +37,12 @@ type Pair {
 
 // Calls `on_firing` with each firing that the two agree on.
 pub fn run<E>(script: Script, on_firing: fn(Instant, TimerId) fails E) -> Outcome {
+  claim if succeeds { (result.mismatch is none) == (agreed never failed) }
+  claim if succeeds {
+    Pair.run.calls.size == 1
+      and any Pair.run(_, lines, _) returned outcome { lines == script.lines and outcome == result }
+  }
+
   var pair = Pair.new(script.first_reading, script.names.size)
   pair.run(script.lines, on_firing)
 }
@@ -60,8 +67,21 @@ fn Pair.run<E>(edit self, lines: [Line], on_firing: fn(Instant, TimerId) fails E
       and result.ticks == old @now.elapsed + lines.sum(line => line.command.ticks())
   }
 
+  // The run goes no further than the first difference, and that's the one which it reports.
+  claim before Legacy.advance(_, _) { agreed never failed }
+  claim before Legacy.next_firing(_) { agreed never failed }
+  claim if succeeds { (result.mismatch is none) == (agreed never failed) }
+  claim if succeeds and result.mismatch is some(mismatch) {
+    mismatch.line_number == lines[Pair.obey.calls.size - 1].number
+      and any agreed failed difference {
+        difference.tick == mismatch.at.reading
+          and difference.list == mismatch.list
+          and difference.wheel == mismatch.wheel
+      }
+  }
+
   for done, line in lines {
-    invariant Pair.obey.calls.size == done
+    invariant Pair.obey.calls.size == done and agreed never failed
     invariant @now.elapsed == old @now.elapsed + lines[..done].sum(each => each.command.ticks())
 
     @obey(line.command, on_firing) catch Difference(difference) {
@@ -91,14 +111,29 @@ fn Pair.obey<E>(edit self, command: Command, on_firing: fn(Instant, TimerId) fai
       old @attached
     }
 
+  // It stops at the first difference, and passes that on.
+  claim before Legacy.advance(_, _) { agreed never failed }
+  claim before Legacy.next_firing(_) { agreed never failed }
+  claim if fails Difference(passed_on) {
+    any agreed failed difference { difference == passed_on }
+  } else {
+    agreed never failed
+  }
+
   match command {
     :perform(operation) => perform(operation, edit @list, edit @wheel)
     :attach(timer, operation) => @attached[timer].push(operation)
-    :tick(count) => for _ in 0..count { @advance(1, on_firing) }
+    :tick(count) => for _ in 0..count {
+      invariant agreed never failed
+
+      @advance(1, on_firing)
+    }
     :jump(count) => {
       // The counter can't show a move of half a lap or more, so a longer jump takes several.
       var left = count
       while left > 0 {
+        invariant agreed never failed
+
         hop = min(left, ticks.max_span)
         @advance(u32(hop), on_firing)
         left -= hop
@@ -148,12 +183,33 @@ fn Pair.advance<E>(edit self, span: Span, on_firing: fn(Instant, TimerId) fails 
   claim @now.elapsed == old @now.elapsed + span and @attached == old @attached
   claim Legacy.advance.calls.size == 1 and Legacy.advance(_, span) called
 
+  // Every answer of each side's is compared with the other's, until neither has any left.
+  claim before Wheel.next_firing(_, now) { last Legacy.advance returned reading and reading == now }
+  claim before agreed(list, wheel, move) {
+    Legacy.next_firing.calls.size == agreed.calls.size + 1
+      and Wheel.next_firing.calls.size == agreed.calls.size + 1
+      and (last Legacy.next_firing returned answer and answer == list)
+      and (last Wheel.next_firing returned other and other == wheel)
+      and (last Legacy.advance returned reading and move == Move { end: reading, span })
+  }
+
+  claim if succeeds { last agreed returned none and @wheel.serving == @now.reading }
+
   // Each firing's own operations are performed, once, before either side is asked for another.
   claim before perform_all(operations, _, _) {
     last agreed returned some(firing) and (old @attached).get(firing.timer) == operations
   }
 
   claim before Legacy.next_firing(_) { perform_all.calls.size == agreed.calls.size }
+
+  // It stops at the first difference, and passes that on.
+  claim before Legacy.advance(_, _) { agreed never failed }
+  claim before Legacy.next_firing(_) { agreed never failed }
+  claim if fails Difference(passed_on) {
+    any agreed failed difference { difference == passed_on }
+  } else {
+    agreed never failed
+  }
 
   @now = Instant { elapsed: @now.elapsed + span, reading: @counter.advance(span) }
   move = Move { end: @now.reading, span }
@@ -168,6 +224,10 @@ fn Pair.advance<E>(edit self, span: Span, on_firing: fn(Instant, TimerId) fails 
 fn agreed(list: Firing?, wheel: Firing?, move: Move) -> Firing? {
   claim succeeds == (list == wheel)
   claim if succeeds { result == list }
+  claim if fails Difference(difference) { difference.is_first_of(list, wheel, move) }
+
+  // A report never shows the two sides doing the same thing.
+  claim if fails Difference(difference) { difference.list != difference.wheel }
 
   if list == wheel { return list }
 
@@ -175,6 +235,22 @@ fn agreed(list: Firing?, wheel: Firing?, move: Move) -> Firing? {
   named = [list, wheel].filter_map(firing => firing?.tick).filter(tick => move.covers(tick))
   tick = named.max_by(tick => move.end -% tick) else move.end
   fail Difference { tick, list: move.fired_by(tick, list), wheel: move.fired_by(tick, wheel) }
+}
+
+// Whether it names the earliest tick of the move on which either side says that it fired, or the
+// last if there's none, and shows what each had fired by then.
+spec fn Difference.is_first_of(self, list: Firing?, wheel: Firing?, move: Move) -> Bool {
+  to_end = ticks_until(move.end, @tick)
+  to_end < move.span
+    and to_end == max(max(move.left_after(list), move.left_after(wheel)), 0)
+    and @list == (if 0 <= move.left_after(list) < to_end { none } else { list })
+    and @wheel == (if 0 <= move.left_after(wheel) < to_end { none } else { wheel })
+}
+
+// How much of the move is left after a firing, or -1 if the answer names none of its ticks.
+spec fn Move.left_after(self, answer: Firing?) -> Int {
+  firing = answer else return -1
+  if ticks_until(@end, firing.tick) < @span { ticks_until(@end, firing.tick) } else { -1 }
 }
 
 fn Move.covers(self, tick: Tick) -> Bool { @end -% tick < @span }

@@ -32,6 +32,8 @@ fn read_script(file: cli.FileOrDash?) -> Script {
 
 // Returns whether the list and the wheel agreed.
 fn run(options: Options) -> Bool {
+  claim if succeeds { result == (compare.agreed never failed) }
+
   parsed = read_script(options.file)
   var do_agree = false
   io.with_stdout(print => {
