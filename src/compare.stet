@@ -2,7 +2,7 @@
 
 import ./buckets { ticks_until }
 import ./legacy { Counter, Legacy, TimerList }
-import ./script { Command, Line, Operation, Script }
+import ./script { Command, Line, Operation, Script, have_timers_below }
 import ./ticks { Firing, Span, Tick, TimerId }
 import ./wheel { Wheel }
 
@@ -34,9 +34,15 @@ type Pair {
   now: Instant,
   firings: Int = 0,
 }
+  claim @attached.size == @wheel.timer_count()
+  claim every operations in @attached {
+    every operation in operations { operation.timer() < @attached.size }
+  }
 
 // Calls `on_firing` with each firing that the two agree on.
 pub fn run<E>(script: Script, on_firing: fn(Instant, TimerId) fails E) -> Outcome {
+  proved require have_timers_below(script.lines, script.names.size)
+
   claim if succeeds { (result.mismatch is none) == (agreed never failed) }
   claim if succeeds {
     Pair.run.calls.size == 1
@@ -60,6 +66,8 @@ fn Pair.new(reading: Tick, timer_count: Size) -> Pair {
 }
 
 fn Pair.run<E>(edit self, lines: [Line], on_firing: fn(Instant, TimerId) fails E) -> Outcome {
+  proved require have_timers_below(lines, @attached.size)
+
   // The lines are obeyed in order, and only a mismatch leaves any out.
   claim before Pair.obey(_, command, _) { lines.get(Pair.obey.calls.size)?.command == command }
   claim if succeeds and result.mismatch is none {
@@ -98,6 +106,8 @@ fn Pair.run<E>(edit self, lines: [Line], on_firing: fn(Instant, TimerId) fails E
 }
 
 fn Pair.obey<E>(edit self, command: Command, on_firing: fn(Instant, TimerId) fails E) {
+  proved require command.has_timers_below(@attached.size)
+
   claim if succeeds { @now.elapsed == old @now.elapsed + command.ticks() }
   claim before Pair.advance(_, span, _) {
     command is :jump(_) or (command is :tick(_) and span == 1)
@@ -143,6 +153,8 @@ fn Pair.obey<E>(edit self, command: Command, on_firing: fn(Instant, TimerId) fai
 }
 
 fn perform(operation: Operation, edit list: TimerList, edit wheel: Wheel) {
+  proved require operation.timer() < wheel.timer_count()
+
   claim match operation {
     :start(timer, delay) =>
       wheel.has_just_set(timer, delay, none) and Legacy.start(_, timer, delay, none) called
@@ -172,6 +184,9 @@ fn perform(operation: Operation, edit list: TimerList, edit wheel: Wheel) {
 }
 
 fn perform_all(operations: [Operation], edit list: TimerList, edit wheel: Wheel) {
+  proved require every operation in operations { operation.timer() < wheel.timer_count() }
+
+  claim wheel.timer_count() == (old wheel).timer_count()
   claim before perform(operation, _, _) { operations.get(perform.calls.size) == operation }
   claim perform.calls.size == operations.size
 

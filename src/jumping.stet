@@ -58,7 +58,7 @@ pub fn jump_and_tick(edit jumping: Wheel, edit ticking: Wheel, now: Tick) -> (Fi
 }
 
 pub fn start_on_both(edit a: Wheel, edit b: Wheel, timer: TimerId, delay: Span, period: Span?) {
-  proved require are_alike(a, b)
+  proved require are_alike(a, b) and timer < a.timer_count()
 
   claim are_alike(a, b) and a.has_just_set(timer, delay, period)
 
@@ -67,7 +67,7 @@ pub fn start_on_both(edit a: Wheel, edit b: Wheel, timer: TimerId, delay: Span, 
 }
 
 pub fn cancel_on_both(edit a: Wheel, edit b: Wheel, timer: TimerId) {
-  proved require are_alike(a, b)
+  proved require are_alike(a, b) and timer < a.timer_count()
 
   claim are_alike(a, b) and not a.is_pending(timer)
 

@@ -20,6 +20,8 @@ Options is cli.Cli { file as "SCRIPT", trace as "-t --trace" }
 type Failure { exit_code: u8, message: Text }
 
 fn read_script(file: cli.FileOrDash?) -> Script {
+  claim if succeeds { script.have_timers_below(result.lines, result.names.size) }
+
   bytes = io.reader_or_stdin(file?.path()).read_all() catch e {
     fail Failure { exit_code: 2, message: "{e}" }
   }

@@ -23,7 +23,19 @@ pub spec fn Command.ticks(self) -> Int {
   if self is :tick(count) | :jump(count) { count } else { 0 }
 }
 
+pub spec fn Command.has_timers_below(self, count: Int) -> Bool {
+  match self {
+    :perform(operation) => operation.timer() < count
+    :attach(timer, operation) => timer < count and operation.timer() < count
+    :tick(_) | :jump(_) => true
+  }
+}
+
 pub data Line { number: Int, command: Command }
+
+pub spec fn have_timers_below(lines: [Line], count: Int) -> Bool {
+  every line in lines { line.command.has_timers_below(count) }
+}
 
 // A timer's id is its position in `names`.
 pub data Script { first_reading: Tick, names: List<Text>, lines: List<Line> }
@@ -50,8 +62,12 @@ type Parser {
   lines: List<Line> = [],
   total_ticks: Int = 0,
 }
+  claim every _, id in @ids { id < @ids.size }
+  claim have_timers_below(@lines, @ids.size)
 
 pub fn parse(text: Str) -> Script {
+  claim if succeeds { have_timers_below(result.lines, result.names.size) }
+
   var parser = Parser {}
   for index, line in text.trim_prefix("\u{feff}").lines() {
     (code, _) = line.cut('#')
@@ -83,6 +99,8 @@ fn Parser.add_line(edit self, number: Int, words: [Str]) {
 }
 
 fn Parser.command(edit self, words: [Str]) -> Command {
+  claim if succeeds { result.has_timers_below(@ids.size) }
+
   match words {
     ["tick"] => :tick(@tick_count("1", :bad_tick))
     ["tick", digits] => :tick(@tick_count(digits, :bad_tick))

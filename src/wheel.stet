@@ -147,7 +147,7 @@ pub fn Wheel.new(now: Tick, timer_count: Size) -> Wheel {
 
 // Sets a timer, in place of any earlier setting.
 pub fn Wheel.start(edit self, timer: TimerId, delay: Span, period: Span?) {
-  require timer < @settings.size
+  proved require timer < @timer_count()
 
   claim @has_just_set(timer, delay, period)
   claim @serving == old @serving and @follows(old self, exception: timer)
@@ -163,7 +163,7 @@ pub fn Wheel.start(edit self, timer: TimerId, delay: Span, period: Span?) {
 }
 
 pub fn Wheel.cancel(edit self, timer: TimerId) {
-  require timer < @settings.size
+  proved require timer < @timer_count()
 
   claim not @is_pending(timer)
   claim @serving == old @serving and @follows(old self, exception: timer)
