@@ -186,11 +186,23 @@ fn perform(operation: Operation, edit list: TimerList, edit wheel: Wheel) {
 fn perform_all(operations: [Operation], edit list: TimerList, edit wheel: Wheel) {
   proved require every operation in operations { operation.timer() < wheel.timer_count() }
 
-  claim wheel.timer_count() == (old wheel).timer_count()
+  claim wheel.timer_count() == (old wheel).timer_count() and wheel.serving == old wheel.serving
+  claim every timer in 0..wheel.timer_count() {
+    if wheel.is_due(timer) { (old wheel).is_due(timer) }
+  }
+
   claim before perform(operation, _, _) { operations.get(perform.calls.size) == operation }
   claim perform.calls.size == operations.size
 
-  for operation in operations { perform(operation, edit list, edit wheel) }
+  for operation in operations {
+    invariant wheel.timer_count() == (old wheel).timer_count()
+      and wheel.serving == old wheel.serving
+    invariant every timer in 0..wheel.timer_count() {
+      if wheel.is_due(timer) { (old wheel).is_due(timer) }
+    }
+
+    perform(operation, edit list, edit wheel)
+  }
 }
 
 // Moves the counter, and has both sides catch up with it. Fails at their first Difference.
@@ -228,10 +240,20 @@ fn Pair.advance<E>(edit self, span: Span, on_firing: fn(Instant, TimerId) fails 
 
   @now = Instant { elapsed: @now.elapsed + span, reading: @counter.advance(span) }
   move = Move { end: @now.reading, span }
-  while agreed(@list.next_firing(), @wheel.next_firing(move.end), move) is some(firing) {
+  loop {
+    // Whatever the timers do to one another, a move has only so many firings.
+    decreases (ticks_until(move.end, @wheel.serving), @wheel.due_below(@attached.size))
+
+    spec before = @wheel
+    firing = agreed(@list.next_firing(), @wheel.next_firing(move.end), move) else break
     @firings += 1
     on_firing(@instant_of(firing.tick), firing.timer)
     perform_all(@attached[firing.timer], edit @list, edit @wheel)
+
+    // Either time has passed, or this tick has fewer timers left to fire.
+    proof if @wheel.serving == before.serving {
+      wheel.fewer_are_due(before, @wheel, firing.timer, @attached.size)
+    }
   }
 }
 

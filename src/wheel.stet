@@ -129,6 +129,28 @@ pub spec fn Wheel.has_answered(self, before: Wheel, now: Tick, answer: Firing?) 
     }
 }
 
+pub spec fn Wheel.is_due(self, timer: TimerId) -> Bool { @is_pending(timer) and @wait(timer) == 0 }
+
+// How many of the timers in 0..limit have yet to fire on the tick that's being served.
+pub spec fn Wheel.due_below(self, limit: Size) -> Int {
+  claim result >= 0
+
+  if limit == 0 { 0 } else { @due_below(limit - 1) + Int(@is_due(limit - 1)) }
+}
+
+// If no timer has become due, there are no more than before, and fewer if one no longer is.
+pub proof fn fewer_are_due(before: Wheel, after: Wheel, gone: TimerId, limit: Size) {
+  require every timer in 0..limit {
+    if after.is_due(timer) { before.is_due(timer) }
+  }
+
+  require before.is_due(gone) and not after.is_due(gone)
+
+  claim after.due_below(limit) + Int(gone < limit) <= before.due_below(limit)
+
+  if limit > 0 { fewer_are_due(before, after, gone, limit - 1) }
+}
+
 // Makes a wheel for the timers in 0..timer_count, none of which is pending.
 pub fn Wheel.new(now: Tick, timer_count: Size) -> Wheel {
   claim result.serving == now and result.timer_count() == timer_count
