@@ -49,6 +49,12 @@ pub fn run<E>(script: Script, on_firing: fn(Instant, TimerId) fails E) -> Outcom
       and any Pair.run(_, lines, _) returned outcome { lines == script.lines and outcome == result }
   }
 
+  // Timers are only set and canceled by the script's operations, and by their own firing.
+  claim never uses Wheel.start except [perform, Wheel.next_firing]
+  claim never uses Wheel.cancel except [perform, Wheel.next_firing]
+  claim never uses Legacy.start except [perform]
+  claim never uses Legacy.cancel except [perform]
+
   var pair = Pair.new(script.first_reading, script.names.size)
   pair.run(script.lines, on_firing)
 }
@@ -109,11 +115,13 @@ fn Pair.obey<E>(edit self, command: Command, on_firing: fn(Instant, TimerId) fai
   proved require command.has_timers_below(@attached.size)
 
   claim if succeeds { @now.elapsed == old @now.elapsed + command.ticks() }
+  claim if succeeds { ticks_moved(Legacy.advance.calls) == command.ticks() }
   claim before Pair.advance(_, span, _) {
     command is :jump(_) or (command is :tick(_) and span == 1)
   }
 
   claim if command is :perform(operation) { perform.calls.size == 1 and perform(operation) called }
+  claim if command is :attach(_, _) { perform never called }
   claim @attached
     == if command is :attach(timer, operation) {
       (old @attached).with_item_at(timer, (old @attached)[timer] + [operation])
@@ -133,8 +141,8 @@ fn Pair.obey<E>(edit self, command: Command, on_firing: fn(Instant, TimerId) fai
   match command {
     :perform(operation) => perform(operation, edit @list, edit @wheel)
     :attach(timer, operation) => @attached[timer].push(operation)
-    :tick(count) => for _ in 0..count {
-      invariant agreed never failed
+    :tick(count) => for done in 0..count {
+      invariant agreed never failed and ticks_moved(Legacy.advance.calls) == done
 
       @advance(1, on_firing)
     }
@@ -142,7 +150,7 @@ fn Pair.obey<E>(edit self, command: Command, on_firing: fn(Instant, TimerId) fai
       // The counter can't show a move of half a lap or more, so a longer jump takes several.
       var left = count
       while left > 0 {
-        invariant agreed never failed
+        invariant agreed never failed and ticks_moved(Legacy.advance.calls) == count - left
 
         hop = min(left, ticks.max_span)
         @advance(u32(hop), on_firing)
@@ -151,6 +159,8 @@ fn Pair.obey<E>(edit self, command: Command, on_firing: fn(Instant, TimerId) fai
     }
   }
 }
+
+spec fn ticks_moved(calls: [CallOf<Legacy.advance>]) -> Int { calls.sum(call => call.args.ticks) }
 
 fn perform(operation: Operation, edit list: TimerList, edit wheel: Wheel) {
   proved require operation.timer() < wheel.timer_count()
@@ -208,7 +218,7 @@ fn perform_all(operations: [Operation], edit list: TimerList, edit wheel: Wheel)
 // Moves the counter, and has both sides catch up with it. Fails at their first Difference.
 fn Pair.advance<E>(edit self, span: Span, on_firing: fn(Instant, TimerId) fails E) {
   claim @now.elapsed == old @now.elapsed + span and @attached == old @attached
-  claim Legacy.advance.calls.size == 1 and Legacy.advance(_, span) called
+  claim Legacy.advance.calls.size == 1 and ticks_moved(Legacy.advance.calls) == span
 
   // Every answer of each side's is compared with the other's, until neither has any left.
   claim before Wheel.next_firing(_, now) { last Legacy.advance returned reading and reading == now }
