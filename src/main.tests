@@ -57,3 +57,18 @@ test "a script that's wrong or missing is refused before any of it runs" with sc
       == CommandResult { exit_code: 2, stderr: "understudy: \"x\": no such file or folder\n" }
   })
 }
+
+test "a list that fires a timer which doesn't exist is a mismatch like any other" with scenarios {
+  Legacy.next_firing.answer_next(Firing { timer: 2, tick: 0 })
+
+  with_tool(() => {
+    ran = run_command("tie")
+    expect ran.exit_code == 1
+    expect ran.stdout.lines()[..4] == [
+      "The first mismatch is at tick 1 (counter 0), during line 4:",
+      "  the list fired a timer that isn't in the script",
+      "  the wheel had nothing to fire",
+      "They agreed on 0 firings before that.",
+    ]
+  })
+}

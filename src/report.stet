@@ -28,7 +28,10 @@ fn mismatch_lines(mismatch: Mismatch, names: [Text]) -> Text {
 
 fn action(answer: Firing?, at: Instant, names: [Text]) -> Text {
   firing = answer else return "had nothing to fire"
-  fired = "fired {names[firing.timer]}"
+
+  // Nothing has checked the number of a timer that only the list fired.
+  name = names.get(firing.timer) else "a timer that isn't in the script"
+  fired = "fired {name}"
   if firing.tick == at.reading {
     fired
   } else {

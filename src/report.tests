@@ -7,3 +7,22 @@ test work_line {
 
 expect action(Firing { timer: 0, tick: 40 }, Instant { elapsed: 1, reading: 7 }, ["reply"])
   == "fired reply, which it had due at counter 40"
+
+test "a mismatch says which side fired which timer, and both clocks" {
+  mismatch = Mismatch {
+    line_number: 12,
+    at: Instant { elapsed: 9_000_000_000, reading: 40 },
+    list: Firing { timer: 1, tick: 40 },
+    wheel: Firing { timer: 0, tick: 40 },
+  }
+
+  outcome = Outcome { ticks: 9_000_000_000, firings: 2, list_steps: 8, wheel_steps: 6, mismatch }
+  expect summary(outcome, ["reply", "resend"]) == """
+    The first mismatch is at tick 9000000000 (counter 40), during line 12:
+      the list fired resend
+      the wheel fired reply
+    They agreed on 2 firings before that.
+    Steps of work: list 8, wheel 6, saved 2 (25.0%).
+
+    """
+}
