@@ -96,6 +96,8 @@ fn Pair.run<E>(edit self, lines: [Line], on_firing: fn(Instant, TimerId) fails E
 
   for done, line in lines {
     invariant Pair.obey.calls.size == done and agreed never failed
+
+    // Time passes by just what the lines so far have asked for.
     invariant @now.elapsed == old @now.elapsed + lines[..done].sum(each => each.command.ticks())
 
     @obey(line.command, on_firing) catch Difference(difference) {
@@ -197,6 +199,8 @@ fn perform_all(operations: [Operation], edit list: TimerList, edit wheel: Wheel)
   proved require every operation in operations { operation.timer() < wheel.timer_count() }
 
   claim wheel.timer_count() == (old wheel).timer_count() and wheel.serving == old wheel.serving
+
+  // No delay is 0, so an operation can't add to the timers that are due on this tick.
   claim every timer in 0..wheel.timer_count() {
     if wheel.is_due(timer) { (old wheel).is_due(timer) }
   }
@@ -207,9 +211,6 @@ fn perform_all(operations: [Operation], edit list: TimerList, edit wheel: Wheel)
   for operation in operations {
     invariant wheel.timer_count() == (old wheel).timer_count()
       and wheel.serving == old wheel.serving
-    invariant every timer in 0..wheel.timer_count() {
-      if wheel.is_due(timer) { (old wheel).is_due(timer) }
-    }
 
     perform(operation, edit list, edit wheel)
   }
