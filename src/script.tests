@@ -63,3 +63,23 @@ expect parse("jump 9223372036854775807\n\ntick") fails Mistake {
   line_number: 3,
   problem: :too_long,
 }
+
+// Two names that shared a number would cancel each other, on both sides alike.
+test "names that are nearly the same are different timers" {
+  long = "connection/".repeat(100)
+  names: List<Text> = [
+    "a",
+    "A",
+    "aa",
+    "1",
+    "01",
+    "tick",
+    "\u{e9}",
+    "e\u{301}",
+    "{long}1",
+    "{long}2",
+  ]
+  script = parse((names + names).map(name => "cancel {name}").join("\n"))
+  expect script.names == names
+  for at, line in script.lines { expect line.command == :perform(:cancel(at % names.size)) }
+}
