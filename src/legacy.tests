@@ -79,3 +79,15 @@ test "each start walks past the earlier deadlines" {
   for timer in 0..4 { list.start(timer, 10, none) }
   expect list.steps() == 4 + (0 + 1 + 2 + 3)
 }
+
+test "a restart takes an unlink and a link, and canceling an idle timer takes no step" {
+  counter = Counter.starting_at(0)
+  var list = TimerList.open(counter, 2)
+  list.start(0, 5, none)
+  list.start(0, 9, none)
+  expect list.steps() == 3
+  list.cancel(1)
+  expect list.steps() == 3
+  list.cancel(0)
+  expect list.steps() == 4
+}

@@ -52,6 +52,17 @@ test "the longest jump takes only a few steps" {
   expect wheel.steps == 1 + 5 * 3 + 2
 }
 
+test "a restart takes an unlink and a link, and canceling an idle timer takes no step" {
+  var wheel = Wheel.new(0, 2)
+  wheel.start(0, 5, none)
+  wheel.start(0, 9, none)
+  expect wheel.steps == 3
+  wheel.cancel(1)
+  expect wheel.steps == 3
+  wheel.cancel(0)
+  expect wheel.steps == 4
+}
+
 // The model's time never wraps, and it lists its timers in the order they were set.
 data Pending { timer: Int, due: Int, period: Span? }
 
