@@ -19,6 +19,7 @@
 4. Jumping the clock forward gives the same firings as advancing it one tick at a time.
 5. The command says that the list and the wheel agree only if they fired the same timers on the same
    ticks in the same order. Otherwise it reports the first difference.
+6. The wheel never panics or hangs, which would lose every timer.
 
 ## Other rules
 - The whole script is read before any of it runs, so one with a mistake prints no firings.
@@ -29,4 +30,6 @@
 - A jump of more than 2,147,483,647 ticks is made in several moves, since the counter can't show it
   in one. A script can run for at most 2^63 - 1 ticks in all.
 - Timers that are still pending when the script ends never fire, and aren't compared.
+- Names are compared byte for byte, so `a` and `A` are different timers.
+- If the list fires a timer that isn't in the script, that's reported as a mismatch.
 - A script is UTF-8, and a name can't have `#` or a character that's unsafe to print.

@@ -52,22 +52,48 @@ A delay or a period is from 1 to 2,147,483,647 ticks. In an `on`, it counts from
 firing, even in the middle of a jump.
 
 ## What's proved
-These hold of the wheel for every call that returns, whatever the counter reads, across its wrap too:
+Of the wheel, whatever the counter reads, across its wrap too:
 - A timer fires exactly when its delay or period has passed. None is early, late or lost.
 - A canceled timer doesn't fire unless it's set again, and a restarted one forgets its old deadline.
 - Timers that are due on the same tick fire in the order they were set.
 - A jump gives the same next firing as advancing one tick at a time, and leaves the same timers
   pending in the same order, whatever is started or canceled between firings.
+- Every call ends, and none panics, unless memory runs out or the count of steps passes 2^63 - 1.
+  No script can give it the number of a timer that it doesn't have.
 
-It's also proved that the comparison accepts two answers only if they're the same.
+Of a run, from the point where the script has been read:
+- The lines are obeyed in order, and only a mismatch leaves any out. A `tick` or a `jump` asks the
+  counter to move by exactly its count, and a `tick` does so one tick at a time.
+- Both sides are given each `start`, `repeat` and `cancel`, with its delay or period.
+- A timer keeps every operation that's attached to it. Each firing performs them all, in order,
+  before either side is asked for another.
+- After each move of the counter, both sides are asked for firings until neither has any left, and
+  each pair of answers is compared. However the timers restart one another, there are only so many.
+- The run finds a mismatch if and only if two answers differ, and goes no further. It gives that
+  line, and the counter's reading at the earliest tick of the move on which either side says that it
+  fired, or at the move's end if neither names one of its ticks.
+
+These proofs stop at the calls into C and at the printing, so they don't show that a whole run ends
+or can't crash.
 
 ## What's only tested
-The C module, which runs in a sandboxed process of its own; reading scripts; giving both sides the
-same operations and asking both after each move of the clock; the counts of steps; the report; and
-that the wheel neither panics nor hangs. The tests compare the whole run with a plain model that has
-no wrap and no jumps. Timer numbers and the types of C's answers are checked at run time.
+- The C module, which runs in a sandboxed process of its own. That includes the counter's moving as
+  far as it's asked to.
+- That a script's text is read as the right commands, and that a run starts from its `counter`.
+- The trace, the report's words, its counts of firings and steps, the exit code, and turning a
+  reading into the number of ticks since the script began.
+
+The tests compare whole runs with two plain models whose time never wraps. One passes a tick at a
+time, on short scripts. The other takes delays up to the longest and jumps of several laps, from any
+reading. To test the report of a mismatch, they put a fault in either side partway through such a
+script, and work out from the model where it has to show first.
+
+## What's checked at run time
+C's answers have to fit their types, and C checks the timer numbers that it's given. The counts of
+steps and firings stop the program if they'd overflow.
 
 ## Where things are
 - legacy/ is the older module, in plain C. src/legacy.stet and src/legacy.c connect it.
 - src/wheel.stet is the wheel. src/buckets.stet explains its six levels, and why ties keep their order.
 - src/compare.stet runs the two side by side, and src/jumping.stet proves the rule about jumps.
+- src/model.tests has the model for long scripts, and makes up the scripts.
