@@ -55,6 +55,11 @@ pub fn run<E>(script: Script, on_firing: fn(Instant, TimerId) fails E) -> Outcom
   claim never uses Legacy.start except [perform]
   claim never uses Legacy.cancel except [perform]
 
+  // The counter can't move, and neither side can fire, without the answers being compared.
+  claim never uses Legacy.advance except [Pair.advance]
+  claim never uses Legacy.next_firing except [Pair.advance]
+  claim never uses Wheel.next_firing except [Pair.advance]
+
   var pair = Pair.new(script.first_reading, script.names.size)
   pair.run(script.lines, on_firing)
 }
