@@ -344,8 +344,13 @@ ForgetfulList is Legacy {
 fn check_losing_one(first_reading: Tick, commands: [Command], lost: Size) {
   lines = numbered(commands)
   wheel = model.after(commands).fired
-  (same, mismatch) =
-    expected_mismatch(first_reading, lines, wheel[..lost] + wheel[lost + 1..], wheel)
+
+  // The driver never hears of the lost firing, so what's attached to it can't change the next.
+  var list = Model { unheard: lost, max_firings: lost + 2 }
+  for command in commands { list.obey(command) }
+  _ = list.fired.remove(lost)
+
+  (same, mismatch) = expected_mismatch(first_reading, lines, list.fired, wheel)
   with Legacy = ForgetfulList { firings_to_go: lost } {
     var pair = Pair.new(first_reading, model.timer_count)
     outcome = pair.run(lines, (_, _) => {})
@@ -365,6 +370,16 @@ test "a lost firing is found in any move of a long jump, on its first tick or it
   ]
 
   check_losing_one(0xffff_fff0, commands, lost: each(0..5))
+}
+
+test "a lost firing is found when it would have canceled the next" {
+  commands: List<Command> = [
+    :perform(:start(0, 5)),
+    :perform(:start(1, 5)),
+    :attach(0, :cancel(1)),
+    :jump(9),
+  ]
+  check_losing_one(0, commands, lost: 0)
 }
 
 test "a lost firing is found anywhere in a script" (first_reading: Tick, seed: u32) {

@@ -12,6 +12,7 @@ pub data Model {
   attached: List<(TimerId, Operation)> = [],
   fired: List<(Int, TimerId)> = [],  // Each firing's tick and timer.
   max_firings: Int? = none,          // Nothing fires after this many.
+  unheard: Int? = none,              // The firing at this position performs no operations.
 }
 
 pub fn after(commands: [Command]) -> Model {
@@ -54,6 +55,8 @@ fn Model.fire_next(edit self, end: Int) -> Bool {
   @now = due
   @fired.push((due, entry.timer))
   if entry.period is some(period) { @pending.push(Pending { ..entry, due: due + period }) }
+  if @fired.size - 1 == @unheard { return true }
+
   for (_, operation) in @attached.filter(((timer, _)) => timer == entry.timer) {
     @perform(operation)
   }
