@@ -83,3 +83,10 @@ test "names that are nearly the same are different timers" {
   expect script.names == names
   for at, line in script.lines { expect line.command == :perform(:cancel(at % names.size)) }
 }
+
+test "a name with a no-break space after it isn't taken for another timer" {
+  expect parse("start a 1\ncancel a\u{a0}# Pasted from a web page\ntick") fails Mistake {
+    line_number: 2,
+    problem: :bad_name,
+  }
+}
