@@ -90,3 +90,45 @@ test "a name with a no-break space after it isn't taken for another timer" {
     problem: :bad_name,
   }
 }
+
+// Unicode's White_Space and Default_Ignorable_Code_Point, apart from the tab, LF and the space.
+const unseen_ranges: List<(Int, Int)> = [
+  (0xb, 0xd),
+  (0x85, 0x85),
+  (0xa0, 0xa0),
+  (0xad, 0xad),
+  (0x34f, 0x34f),
+  (0x61c, 0x61c),
+  (0x115f, 0x1160),
+  (0x1680, 0x1680),
+  (0x17b4, 0x17b5),
+  (0x180b, 0x180f),
+  (0x2000, 0x200f),
+  (0x2028, 0x202f),
+  (0x205f, 0x206f),
+  (0x3000, 0x3000),
+  (0x3164, 0x3164),
+  (0xfe00, 0xfe0f),
+  (0xfeff, 0xfeff),
+  (0xffa0, 0xffa0),
+  (0xfff0, 0xfff8),
+  (0x1bca0, 0x1bca3),
+  (0x1d173, 0x1d17a),
+  (0xe0000, 0xe0fff),
+]
+
+fn expect_same_or_refused(text: Str, plain: Str) {
+  script = parse(text) catch _ { return }
+  expect script == parse(plain)
+}
+
+test "a character that can't be seen, put anywhere, is refused or changes nothing" {
+  plain = "counter 7\nstart a 1\nrepeat b 2\non a cancel b# c\ncancel a\ntick 3\njump 4"
+  (low, high) = each(unseen_ranges)
+  for code in low..=high {
+    unseen = Char.of(u32(code)) else panic("the ranges have no surrogates")
+    for at in 0..=plain.size {
+      expect_same_or_refused("{plain[..at]}{unseen}{plain[at..]}", plain)
+    }
+  }
+}
