@@ -32,4 +32,5 @@
 - Timers that are still pending when the script ends never fire, and aren't compared.
 - Names are compared byte for byte, so `a` and `A` are different timers.
 - If the list fires a timer that isn't in the script, that's reported as a mismatch.
-- A script is UTF-8, and a name can't have `#` or a character that's unsafe to print.
+- A script is UTF-8. A name can't have `#`, a character that's unsafe to print, or one that can't be
+  seen, such as a no-break space, a zero-width joiner or an emoji's variation selector.

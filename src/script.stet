@@ -1,5 +1,6 @@
 // Reads a script. README.md describes the language.
 
+import unicode
 import ./ticks { Span, Tick, TimerId }
 
 // What a line or a firing can do to a timer.
@@ -50,7 +51,7 @@ pub table Problem | message: Str {
   bad_on          | "expected on NAME, and then a start, a repeat or a cancel"
   bad_tick        | "expected tick, or tick COUNT"
   bad_jump        | "expected jump COUNT"
-  bad_name        | "a name can't have a control character"
+  bad_name        | "a name can't have a control character, an invisible one or a special space"
   too_long        | "the script runs for more than 9223372036854775807 ticks"
 }
 
@@ -126,10 +127,15 @@ fn Parser.operation(edit self, words: [Str], if_unknown: Problem) -> Operation {
 }
 
 fn Parser.id(edit self, name: Str) -> TimerId {
-  // Names are printed in the report, so they mustn't be able to drive a terminal.
-  if name.chars.any(char => char.is_unsafe_to_print()) { fail Problem.bad_name }
+  if not name.chars.all(char => can_be_in_name(char)) { fail Problem.bad_name }
   next_id = @ids.size
   @ids.get_or_insert(name, next_id)
+}
+
+// Names are printed in the report, so they mustn't be able to drive a terminal. And a character
+// that can't be seen would make two timers of what looks like one name.
+fn can_be_in_name(char: Char) -> Bool {
+  not (char.is_unsafe_to_print() or char.is_space() or unicode.is_default_ignorable(char))
 }
 
 // Adds the count to the script's total, which a run has to be able to count up to.
