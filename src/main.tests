@@ -72,3 +72,12 @@ test "a list that fires a timer which doesn't exist is a mismatch like any other
     ]
   })
 }
+
+test "a script whose lines end in CR alone isn't passed as one long comment" with scenarios {
+  with_tool(() => {
+    expect run_command("", input: "# A tie\rstart a 2\rstart b 2\rtick 3\r") == CommandResult {
+      exit_code: 2,
+      stderr: "understudy: line 1: a line has to end with LF or CR LF\n",
+    }
+  })
+}
