@@ -132,3 +132,12 @@ test "a character that can't be seen, put anywhere, is refused or changes nothin
     }
   }
 }
+
+test "no way of ending a line hides the next one" {
+  lines: List<Text> = ["# First", "start a 1 # Set it", "cancel a", "", "#", "tick # Last"]
+  ending = each("\r\n", "\r\r\n", "\r", "\u{b}", "\u{c}", "\u{85}", "\u{2028}", "\u{2029}")
+  at = each(1..lines.size)
+  plain = lines.join("\n")
+  expect_same_or_refused(lines.join(ending), plain)
+  expect_same_or_refused(lines[..at].join("\n") + ending + lines[at..].join("\n"), plain)
+}
