@@ -32,5 +32,6 @@
 - Timers that are still pending when the script ends never fire, and aren't compared.
 - Names are compared byte for byte, so `a` and `A` are different timers.
 - If the list fires a timer that isn't in the script, that's reported as a mismatch.
+- Lines end with LF or CR LF. Any other line break is refused, even in a comment.
 - A script is UTF-8. A name can't have `#`, a character that's unsafe to print, or one that can't be
   seen, such as a no-break space, a zero-width joiner or an emoji's variation selector.

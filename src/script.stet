@@ -52,6 +52,7 @@ pub table Problem | message: Str {
   bad_tick        | "expected tick, or tick COUNT"
   bad_jump        | "expected jump COUNT"
   bad_name        | "a name can't have a control character, an invisible one or a special space"
+  bad_line_ending | "a line has to end with LF or CR LF"
   too_long        | "the script runs for more than 9223372036854775807 ticks"
 }
 
@@ -71,8 +72,7 @@ pub fn parse(text: Str) -> Script {
 
   var parser = Parser {}
   for index, line in text.trim_prefix("\u{feff}").lines() {
-    (code, _) = line.cut('#')
-    parser.add_line(index + 1, code.words().list()) catch problem {
+    parser.add_line(index + 1, words_of(line)) catch problem {
       fail Mistake { line_number: index + 1, problem }
     }
   }
@@ -82,6 +82,18 @@ pub fn parse(text: Str) -> Script {
     names: parser.ids.keys(),
     lines: parser.lines,
   }
+}
+
+// Leaves out the comment, if there is one.
+fn words_of(line: Str) -> List<Str> {
+  // An editor may show what follows another kind of break as a line, which a comment would hide.
+  if line.chars.any(char => is_line_break(char)) { fail Problem.bad_line_ending }
+  (code, _) = line.cut('#')
+  code.words().list()
+}
+
+fn is_line_break(char: Char) -> Bool {
+  char is '\r' | '\u{b}' | '\u{c}' | '\u{85}' | '\u{2028}' | '\u{2029}'
 }
 
 fn Parser.add_line(edit self, number: Int, words: [Str]) {

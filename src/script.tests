@@ -55,6 +55,7 @@ test problem_in {
   "jump"                     => :bad_jump
   "jump far"                 => :bad_jump
   "cancel a\u{1b}[2J"        => :bad_name
+  "# a\rtick"                => :bad_line_ending
   "jump 9223372036854775807" => none
   "jump 9223372036854775808" => :too_long
 }
@@ -134,7 +135,7 @@ test "a character that can't be seen, put anywhere, is refused or changes nothin
 }
 
 test "no way of ending a line hides the next one" {
-  lines: List<Text> = ["# First", "start a 1 # Set it", "cancel a", "", "#", "tick # Last"]
+  lines: List<Text> = ["# First", "start a 1 # Set it", "cancel a", " ", "#", "tick # Last"]
   ending = each("\r\n", "\r\r\n", "\r", "\u{b}", "\u{c}", "\u{85}", "\u{2028}", "\u{2029}")
   at = each(1..lines.size)
   plain = lines.join("\n")
