@@ -226,6 +226,10 @@ fn Pair.advance<E>(edit self, span: Span, on_firing: fn(Instant, TimerId) fails 
   claim @now.elapsed == old @now.elapsed + span and @attached == old @attached
   claim Legacy.advance.calls.size == 1 and ticks_moved(Legacy.advance.calls) == span
 
+  // The wheel's time is the script's, whatever the C counter answers.
+  claim @now.reading == old @now.reading +% span
+  claim before Wheel.next_firing(_, now) { now == old @now.reading +% span }
+
   // Every answer of each side's is compared with the other's, until neither has any left.
   claim before Wheel.next_firing(_, now) { last Legacy.advance returned reading and reading == now }
   claim before agreed(list, wheel, move) {
