@@ -258,7 +258,11 @@ fn Pair.advance<E>(edit self, span: Span, on_firing: fn(Instant, TimerId) fails 
     agreed never failed
   }
 
-  @now = Instant { elapsed: @now.elapsed + span, reading: @counter.advance(span) }
+  // Both sides go by the counter, so comparing them can't show a fault in it.
+  reading = @counter.advance(span)
+  if reading != @now.reading +% span { panic("the C counter moved by the wrong number of ticks") }
+
+  @now = Instant { elapsed: @now.elapsed + span, reading }
   move = Move { end: @now.reading, span }
   loop {
     // Whatever the timers do to one another, a move has only so many firings.

@@ -1,5 +1,8 @@
 // These tests run the real C code.
 import random
+import runtime
+import sim
+import tasks
 import ./legacy { Legacy }
 import ./model { Model }
 
@@ -389,4 +392,13 @@ test "a lost firing is found anywhere in a script" (first_reading: Tick, seed: u
   if firings > 0 {
     check_losing_one(first_reading, commands, lost: rng.below(firings))
   }
+}
+
+test "a counter that moves too little or too far doesn't pass for agreement" {
+  Legacy.advance.answer_next(each(u32(0), 5, 19, 21))
+  sim.allow_panics(1)
+
+  parsed = script.parse("start a 10\njump 20")
+  expect tasks.isolated(() => run(parsed, (_, _) => {})) fails tasks.StopReport { .. }
+  expect runtime.last_stop()?.message == "the C counter moved by the wrong number of ticks"
 }

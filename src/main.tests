@@ -1,5 +1,4 @@
 // These tests run the real main and the real C code, on a simulated machine.
-import sim
 import server/scenarios { CommandResult, run_command }
 import ./legacy { Legacy }
 import ./ticks { Firing }
@@ -80,15 +79,5 @@ test "a script whose lines end in CR alone isn't passed as one long comment" wit
       exit_code: 2,
       stderr: "understudy: line 1: a line has to end with LF or CR LF\n",
     }
-  })
-}
-
-test "a counter that moves too little doesn't pass for agreement" with scenarios {
-  Legacy.advance.answer_next(5)
-  sim.allow_panics(1)
-
-  with_tool(() => {
-    ran = run_command("", input: "start a 10\njump 20")
-    expect ran.exit_code == 101 and ran.stdout == ""
   })
 }
