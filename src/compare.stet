@@ -242,6 +242,10 @@ fn Pair.advance<E>(edit self, span: Span, on_firing: fn(Instant, TimerId) fails 
 
   claim if succeeds { last agreed returned none and @wheel.serving == @now.reading }
 
+  // Whatever the timers do to one another, a move has only so many firings: no more than one for
+  // each timer on each reading of the counter.
+  claim before Legacy.next_firing(_) { agreed.calls.size <= (1 << 32) * (old @attached).size }
+
   // Each firing's own operations are performed, once, before either side is asked for another.
   claim before perform_all(operations, _, _) {
     last agreed returned some(firing) and (old @attached).get(firing.timer) == operations
@@ -265,19 +269,14 @@ fn Pair.advance<E>(edit self, span: Span, on_firing: fn(Instant, TimerId) fails 
   @now = Instant { elapsed: @now.elapsed + span, reading }
   move = Move { end: @now.reading, span }
   loop {
-    // Whatever the timers do to one another, a move has only so many firings.
-    decreases (ticks_until(move.end, @wheel.serving), @wheel.due_below(@attached.size))
+    invariant agreed.calls.size + @wheel.most_firings_by(move.end) <= (1 << 32) * @attached.size
 
     spec before = @wheel
     firing = agreed(@list.next_firing(), @wheel.next_firing(move.end), move) else break
     @firings += 1
     on_firing(@instant_of(firing.tick), firing.timer)
     perform_all(@attached[firing.timer], edit @list, edit @wheel)
-
-    // Either time has passed, or this tick has fewer timers left to fire.
-    proof if @wheel.serving == before.serving {
-      wheel.fewer_are_due(before, @wheel, firing.timer, @attached.size)
-    }
+    proof wheel.fewer_firings_are_left(before, @wheel, firing.timer, move.end)
   }
 }
 
