@@ -54,6 +54,8 @@ pub fn run<E>(script: Script, on_firing: fn(Instant, TimerId) fails E) -> Outcom
   claim never uses Wheel.cancel except [perform, Wheel.next_firing]
   claim never uses Legacy.start except [perform]
   claim never uses Legacy.cancel except [perform]
+  claim never uses perform except [Pair.obey]
+  claim never uses perform_all except [Pair.advance]
 
   // The counter can't move, and neither side can fire, without the answers being compared.
   claim never uses Legacy.advance except [Pair.advance]
@@ -84,6 +86,14 @@ fn Pair.run<E>(edit self, lines: [Line], on_firing: fn(Instant, TimerId) fails E
   claim if succeeds and result.mismatch is none {
     Pair.obey.calls.size == lines.size
       and result.ticks == old @now.elapsed + lines.sum(line => line.command.ticks())
+  }
+
+  // Neither side is started afresh, and nothing that's attached is lost between two lines.
+  claim never uses Wheel.new
+  claim never uses Legacy.open
+  claim before Pair.obey(pair, _, _) {
+    Pair.obey never called
+      or (last Pair.obey(earlier, _, _) returned _ and earlier.attached == pair.attached)
   }
 
   // The run goes no further than the first difference, and that's the one which it reports.
@@ -129,6 +139,7 @@ fn Pair.obey<E>(edit self, command: Command, on_firing: fn(Instant, TimerId) fai
 
   claim if command is :perform(operation) { perform.calls.size == 1 and perform(operation) called }
   claim if command is :attach(_, _) { perform never called }
+  claim before perform(_, _, _) { command is :perform(_) or last agreed returned some(_) }
   claim @attached
     == if command is :attach(timer, operation) {
       (old @attached).with_item_at(timer, (old @attached)[timer] + [operation])
@@ -252,6 +263,10 @@ fn Pair.advance<E>(edit self, span: Span, on_firing: fn(Instant, TimerId) fails 
   }
 
   claim before Legacy.next_firing(_) { perform_all.calls.size == agreed.calls.size }
+
+  // No other operation is performed.
+  claim never uses perform except [perform_all]
+  claim before perform(_, _, _) { last agreed returned some(_) }
 
   // It stops at the first difference, and passes that on.
   claim before Legacy.advance(_, _) { agreed never failed }
