@@ -11,6 +11,15 @@
   again as it fires, so on its next tick it follows the timers that were set before that firing.
 - **What is "work"?** Steps, as README.md defines them, and not time, which would mostly measure
   the calls into C.
+- **Should timers that are still pending at the end be compared?** They aren't, so a list that has
+  lost one, or has it late, still agrees. The run could go on until each had fired once.
+- **Should a name that's never started be refused?** It isn't, since a recorded script may cancel
+  such a timer. So a misspelled `cancel` or `on` does nothing, without a warning.
+- **Are long runs fast enough?** Every tick calls into the C module's sandbox, so a day of ticks at
+  1,000 a second takes about 6 minutes, and the longest `jump` about 5 hours. Making the module
+  `trusted` cuts that day to 22 seconds, but a bug in the C could then damage the wheel.
+- **Should a list that crashes or hangs be reported as a mismatch?** It isn't. A crash ends the run
+  without naming the script's line, and a hang has no time limit.
 
 ## Rules that must always hold
 1. No timer fires early, and none is late or lost, even when the counter wraps.
@@ -29,7 +38,7 @@
 - A repeating timer fires once for each period that a jump covers.
 - A jump of more than 2,147,483,647 ticks is made in several moves, since the counter can't show it
   in one. A script can run for at most 2^63 - 1 ticks in all.
-- Timers that are still pending when the script ends never fire, and aren't compared.
+- Timers that are still pending when the script ends never fire.
 - Names are compared byte for byte, so `a` and `A` are different timers.
 - If the list fires a timer that isn't in the script, that's reported as a mismatch.
 - Lines end with LF or CR LF. Any other line break is refused, even in a comment.

@@ -33,7 +33,10 @@ puts a new timer ahead of others with the same deadline:
     They agreed on 2 firings before that.
 
 The exit code is 0 if they agree, 1 at a mismatch, 2 if the script or the command line is wrong or
-can't be read, and 3 if output was lost.
+can't be read, 3 if output was lost, and 101 if the C module crashes or its counter goes wrong.
+
+Only firings are compared, so end a script with a `jump` past its last deadline. A tick takes a few
+microseconds, and so does each 2,147,483,647 ticks of a jump, so use `jump` for long stretches.
 
 ## Scripts
 A script has one command on each line, and `#` starts a comment. A name is any one word.
@@ -57,14 +60,16 @@ Of the wheel, whatever the counter reads, across its wrap too:
 - A canceled timer doesn't fire unless it's set again, and a restarted one forgets its old deadline.
 - Timers that are due on the same tick fire in the order they were set.
 - A jump gives the same next firing as advancing one tick at a time, and leaves the same timers
-  pending in the same order, whatever is started or canceled between firings.
+  pending in the same order, whatever is started or canceled between firings. That's for a move of
+  less than a lap of the counter. A run splits a longer jump into such moves.
 - Every call ends, and none panics, unless memory runs out or the count of steps passes 2^63 - 1.
   No script can give it the number of a timer that it doesn't have.
 
 Of a run, from the point where the script has been read:
 - The lines are obeyed in order, and only a mismatch leaves any out. A `tick` or a `jump` asks the
   counter to move by exactly its count, and a `tick` does so one tick at a time.
-- Both sides are given each `start`, `repeat` and `cancel`, with its delay or period.
+- Both sides are given each `start`, `repeat` and `cancel`, with its delay or period, and none that
+  the script didn't ask for.
 - A timer keeps every operation that's attached to it. Each firing performs them all, in order,
   before either side is asked for another.
 - After each move of the counter, both sides are asked for firings until neither has any left, and
@@ -77,8 +82,7 @@ These proofs stop at the calls into C and at the printing, so they don't show th
 or can't crash.
 
 ## What's only tested
-- The C module, which runs in a sandboxed process of its own. That includes the counter's moving as
-  far as it's asked to.
+- The C module, which runs in a sandboxed process of its own.
 - That a script's text is read as the right commands, and that a run starts from its `counter`.
 - The trace, the report's words, its counts of firings and steps, the exit code, and turning a
   reading into the number of ticks since the script began.
@@ -89,6 +93,7 @@ reading. To test the report of a mismatch, they put a fault in either side partw
 script, and work out from the model where it has to show first.
 
 ## What's checked at run time
+Each time the counter moves, its reading has to have moved by just the ticks that were asked for.
 C's answers have to fit their types, and C checks the timer numbers that it's given. The counts of
 steps and firings stop the program if they'd overflow.
 

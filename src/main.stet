@@ -1,7 +1,8 @@
 // understudy [--trace] [SCRIPT]
 //
 // Exits with 0 if the list and the wheel agree, 1 at a mismatch, 2 if the command line or the
-// script is wrong or can't be read, and 3 if output was lost.
+// script is wrong or can't be read, and 3 if output was lost. A crash in the C module, or a wrong
+// reading from its counter, is a panic, which exits with 101.
 import cli
 import io
 import system
