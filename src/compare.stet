@@ -284,6 +284,10 @@ fn Pair.advance<E>(edit self, span: Span, on_firing: fn(Instant, TimerId) fails 
   @now = Instant { elapsed: @now.elapsed + span, reading }
   move = Move { end: @now.reading, span }
   loop {
+    // Each pass asks each side once. The prover doesn't find this by itself.
+    invariant Legacy.next_firing.calls.size == agreed.calls.size
+      and Wheel.next_firing.calls.size == agreed.calls.size
+
     invariant agreed.calls.size + @wheel.most_firings_by(move.end) <= (1 << 32) * @attached.size
 
     spec before = @wheel
