@@ -224,12 +224,7 @@ fn perform_all(operations: [Operation], edit list: TimerList, edit wheel: Wheel)
   claim before perform(operation, _, _) { operations.get(perform.calls.size) == operation }
   claim perform.calls.size == operations.size
 
-  for operation in operations {
-    invariant wheel.timer_count() == (old wheel).timer_count()
-      and wheel.serving == old wheel.serving
-
-    perform(operation, edit list, edit wheel)
-  }
+  for operation in operations { perform(operation, edit list, edit wheel) }
 }
 
 // Moves the counter, and has both sides catch up with it. Fails at their first Difference.
