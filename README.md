@@ -54,6 +54,11 @@ A script has one command on each line, and `#` starts a comment. A name is any o
 A delay or a period is from 1 to 2,147,483,647 ticks. In an `on`, it counts from the tick of the
 firing, even in the middle of a jump.
 
+A name that no `start` or `repeat` sets, even in an `on`, gets a warning on standard error. The run
+goes on as usual, since a recording may cancel a timer from before it began.
+
+    understudy: line 2: warning: nothing starts idel
+
 ## What's proved
 Of the wheel, whatever the counter reads, across its wrap too:
 - A timer fires exactly when its delay or period has passed. None is early, late or lost.

@@ -9,6 +9,7 @@ import system
 import ./compare
 import ./report
 import ./script { Script }
+import ./unstarted
 
 // Runs a script of timers on the old sorted list and on the timing wheel, and compares them.
 data Options {
@@ -33,11 +34,21 @@ fn read_script(file: cli.FileOrDash?) -> Script {
   }
 }
 
+// This is only a warning, since a recording may cancel a timer from before it began.
+fn warn_of_unstarted(parsed: Script) {
+  for mention in unstarted.find(parsed.lines) {
+    name = parsed.names[mention.timer]
+    io.print_error("understudy: line {mention.line_number}: warning: nothing starts {name}")
+  }
+}
+
 // Returns whether the list and the wheel agreed.
 fn run(options: Options) -> Bool {
   claim if succeeds { result == (compare.agreed never failed) }
 
   parsed = read_script(options.file)
+  warn_of_unstarted(parsed)
+
   var do_agree = false
   io.with_stdout(print => {
     outcome = compare.run(parsed, (at, timer) => {

@@ -81,3 +81,31 @@ test "a script whose lines end in CR alone isn't passed as one long comment" wit
     }
   })
 }
+
+test "a misspelled name gets a warning, and the run goes on" with scenarios {
+  with_tool(() => {
+    expect run_command("--trace", input: "start idle 5\ncancel idel\ntick 9\n") == CommandResult {
+      stdout: """
+        tick 5 (counter 5): idle
+        The list and the wheel agree on 1 firing in 9 ticks.
+        Steps of work: list 7, wheel 7, saved none.
+
+        """,
+      stderr: "understudy: line 2: warning: nothing starts idel\n",
+    }
+
+    expect run_command("", input: "on \"é\" cancel a\\b\ncancel a\\b").stderr.lines() == [
+      `understudy: line 1: warning: nothing starts "é"`,
+      `understudy: line 1: warning: nothing starts a\b`,
+    ]
+  })
+}
+
+test "a refused script gets only its error" with scenarios {
+  with_tool(() => {
+    expect run_command("", input: "cancel idel\nstart idle 0\n") == CommandResult {
+      exit_code: 2,
+      stderr: "understudy: line 2: expected start NAME DELAY, with a delay from 1 to 2147483647\n",
+    }
+  })
+}

@@ -6,7 +6,7 @@ import ./ticks { Span, Tick, TimerId }
 // What a line or a firing can do to a timer.
 pub type Operation = start(TimerId, Span) | repeat(TimerId, Span) | cancel(TimerId)
 
-pub spec fn Operation.timer(self) -> TimerId {
+pub fn Operation.timer(self) -> TimerId {
   match self {
     :start(timer, _) | :repeat(timer, _) | :cancel(timer) => timer
   }

@@ -20,3 +20,8 @@ awk '/^tick/ { n++; if ($2 != n * 10000 || $5 != n) exit 1 } END { if (n != 2000
 # A long run of single ticks, across the wrap, goes on to its very last tick.
 printf 'counter 4294900000\nrepeat a 100000\nstart b 300001\ntick 300000\n' | "$PROGRAM" > out
 grep -qx 'The list and the wheel agree on 3 firings in 300,000 ticks\.' out
+
+# However many names are never started, each gets its one warning, in order.
+awk 'BEGIN { for (i = 0; i < 100000; i++) print "cancel t" (1 + i % 50000) }' | "$PROGRAM" > out 2> err
+awk '$0 != "understudy: line " NR ": warning: nothing starts t" NR { exit 1 }
+  END { if (NR != 50000) exit 1 }' err

@@ -37,6 +37,11 @@ expect_text err "isn't UTF-8"
 if [ -w /dev/full ]; then
   expect_exit 3 sh -c '"$PROGRAM" handshake.timers > /dev/full'
   expect_text err 'the output is incomplete'
+
+  # A warning that can't be written changes neither the output nor the exit code.
+  echo 'cancel idel' > misspelled
+  expect_exit 0 sh -c '"$PROGRAM" misspelled 2> /dev/full'
+  expect_text out 'agree on 0 firings'
 fi
 
 expect_exit 0 "$PROGRAM" --help
