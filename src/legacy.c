@@ -27,6 +27,13 @@ static struct timer *timer_numbered(TimerList *self, int64_t timer) {
   return &self->timers[timer];
 }
 
+// A faulty list may hold a timer that isn't one of ours. That gets the first unused number.
+static int64_t number_of(const TimerList *self, const struct timer *timer) {
+  uintptr_t offset = (uintptr_t)timer - (uintptr_t)self->timers;
+  bool is_ours = offset < self->timer_count * sizeof *timer && offset % sizeof *timer == 0;
+  return is_ours ? timer - self->timers : self->timer_count;
+}
+
 static Counter *legacy_Counter_starting_at(uint32_t reading) {
   Counter *self = allocate_zeroed(sizeof *self);
   self->counter.now = reading;
@@ -58,8 +65,22 @@ static FiringOrNone legacy_TimerList_next_firing(TimerList *self) {
   struct timer *fired = timer_next_expired(&self->list);
   if (!fired) return (FiringOrNone){.is_some = false};
 
-  Firing firing = {.timer = fired - self->timers, .tick = self->list.serving};
+  Firing firing = {.timer = number_of(self, fired), .tick = self->list.serving};
   return (FiringOrNone){.is_some = true, .value = firing};
+}
+
+static PendingTimerList legacy_TimerList_pending(TimerList *self) {
+  PendingTimerList pending = {0};
+  const struct timer *timer = self->list.head.next;
+
+  for (int64_t seen = 0; timer != &self->list.head && seen <= self->timer_count; seen++) {
+    U32OrNone period = {.is_some = timer->period != 0, .value = timer->period};
+    PendingTimer entry = {.timer = number_of(self, timer), .due = timer->due, .period = period};
+    stet_push(&pending, entry);
+    timer = timer->next;
+  }
+
+  return pending;
 }
 
 static int64_t legacy_TimerList_steps(TimerList *self) { return self->list.steps; }

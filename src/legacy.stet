@@ -1,7 +1,7 @@
 // The older C module in legacy/: a wrapping tick counter, and a sorted list of timers that reads
 // it. legacy.c answers the port.
 
-import ./ticks { Firing, Span, Tick, TimerId }
+import ./ticks { Firing, PendingTimer, Span, Tick, TimerId }
 
 pub foreign type Counter
 pub foreign type TimerList
@@ -22,6 +22,10 @@ pub port Legacy {
 
   // Fires one timer, or returns none once the list has caught up with the counter.
   TimerList.next_firing(edit self) -> Firing?
+
+  // In the order that they'd fire. If broken links go round in a circle, this stops at one more
+  // than there are timers.
+  TimerList.pending(self) readonly -> List<PendingTimer>
 
   TimerList.steps(self) readonly -> Size
 }

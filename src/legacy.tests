@@ -91,3 +91,20 @@ test "a restart takes an unlink and a link, and canceling an idle timer takes no
   list.cancel(0)
   expect list.steps() == 4
 }
+
+test "pending timers are listed in the order they'd fire, without a step" {
+  counter = Counter.starting_at(0xffff_fffe)
+  var list = TimerList.open(counter, 4)
+  expect list.pending() == []
+
+  list.start(3, 5, none)
+  list.start(1, 5, 30)
+  list.start(2, 1, none)
+  steps = list.steps()
+  expect list.pending() == [
+    PendingTimer { timer: 2, due: 0xffff_ffff, period: none },
+    PendingTimer { timer: 3, due: 3, period: none },
+    PendingTimer { timer: 1, due: 3, period: 30 },
+  ]
+  expect list.steps() == steps
+}

@@ -110,6 +110,17 @@ pub fn Queues.first(self, bucket: Bucket) -> TimerId? {
   @firsts[bucket]
 }
 
+// The bucket's timers, from first to last.
+pub fn Queues.timers_in(self, bucket: Bucket) -> List<TimerId> {
+  var timers = List<TimerId>(), next = @firsts[bucket]
+  while next is some(timer) {
+    timers.push(timer)
+    next = @links[timer].next
+  }
+
+  timers
+}
+
 pub fn Queues.lowest_occupied(self) -> Bucket? {
   claim if result is some(lowest) { @first(lowest) is not none }
   claim every timer in 0..@timer_count() {

@@ -14,3 +14,6 @@ pub type Span = u32 where 1 <= it <= max_span
 pub type TimerId = Size
 
 pub data Firing { timer: TimerId, tick: Tick }
+
+// The period isn't a Span, since a faulty list may hold any number.
+pub data PendingTimer { timer: TimerId, due: Tick, period: u32? }

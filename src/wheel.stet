@@ -4,7 +4,7 @@
 import ./buckets { Bucket, ticks_until }
 import ./order { Order }
 import ./queues { Queues }
-import ./ticks { Firing, Span, Tick, TimerId }
+import ./ticks { Firing, PendingTimer, Span, Tick, TimerId }
 
 type Setting { due: Tick, period: Span? }
 
@@ -230,6 +230,20 @@ pub fn Wheel.cancel(edit self, timer: TimerId) {
   if @queues.bucket_of(timer) is none { return }
   @queues.remove(timer)
   add_steps(edit @steps, 1)
+}
+
+// Lists the pending timers in the order they're due, and ties in the order they were set.
+pub fn Wheel.pending(self) -> List<PendingTimer> {
+  var timers = List<TimerId>()
+  for bucket in 0..buckets.count { timers.append(@queues.timers_in(bucket)) }
+
+  // A coarse bucket mixes deadlines. Ties share a bucket, and the sort keeps their order.
+  timers.sort_by_int(timer => Int(@settings[timer].due -% @serving))
+  timers.map(timer => PendingTimer {
+    timer,
+    due: @settings[timer].due,
+    period: @settings[timer].period,
+  })
 }
 
 // Fires one timer, or returns none once the wheel has caught up with the counter's reading, `now`.

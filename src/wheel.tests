@@ -108,5 +108,11 @@ test "the wheel agrees with a plain list" (start: Tick, seed: u32) {
         }
       }
     }
+
+    expect wheel.pending() == pending.sorted_by(entry => entry.due).map(entry => PendingTimer {
+      timer: entry.timer,
+      due: u32.wrap(entry.due),
+      period: entry.period,
+    })
   }
 }
