@@ -2,7 +2,8 @@
 
 Runs a script of timers on an older C module's sorted list, and on the hierarchical timing wheel
 that's meant to replace it. Both go by the C module's wrapping 32-bit tick counter. It compares what
-they fire on every tick, and reports the work saved and the first mismatch.
+they fire on every tick and what they're left with, and reports the work saved and the first
+mismatch.
 
 Build it with `stet build`, which needs a C compiler. Keep tmp/main.foreign beside tmp/main.
 
@@ -13,12 +14,14 @@ Build it with `stet build`, which needs a C compiler. Keep tmp/main.foreign besi
     tick 1090 (counter 1040): heartbeat
     tick 2090 (counter 2040): heartbeat
     The list and the wheel agree on 5 firings in 2,100 ticks.
+    They also agree on 1 pending timer.
     Steps of work: list 127, wheel 134, saved none.
 
 A few timers are no trouble for a list. A server with 5,000 connections is:
 
     $ examples/server.sh | tmp/main
     The list and the wheel agree on 51,991 firings in 110,000 ticks.
+    They also agree on 1 pending timer.
     Steps of work: list 307,520,540, wheel 553,036, saved 306,967,504 (99.8%).
 
 A step is linking or unlinking a timer, comparing a deadline in the list, or searching the wheel's
@@ -32,11 +35,19 @@ puts a new timer ahead of others with the same deadline:
       the wheel fired reply
     They agreed on 2 firings before that.
 
+If they fired alike, the timers left pending are compared in the order they're due, and ties in the
+order they were set: each one's name, deadline and period. Here the list has lost one:
+
+    The first mismatch is in the timers left pending at tick 10 (counter 10):
+      the list has no more
+      the wheel has a, due at counter 777
+    They agreed on 0 firings before that.
+
 The exit code is 0 if they agree, 1 at a mismatch, 2 if the script or the command line is wrong or
 can't be read, 3 if output was lost, and 101 if the C module crashes or its counter goes wrong.
 
-Only firings are compared, so end a script with a `jump` past its last deadline. A tick takes a few
-microseconds, and so does each 2,147,483,647 ticks of a jump, so use `jump` for long stretches.
+A tick takes a few microseconds, and so does each 2,147,483,647 ticks of a jump, so use `jump` for
+long stretches.
 
 ## Scripts
 A script has one command on each line, and `#` starts a comment. A name is any one word.

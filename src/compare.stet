@@ -3,7 +3,7 @@
 import ./buckets { ticks_until }
 import ./legacy { Counter, Legacy, TimerList }
 import ./script { Command, Line, Operation, Script, have_timers_below }
-import ./ticks { Firing, Span, Tick, TimerId }
+import ./ticks { Firing, PendingTimer, Span, Tick, TimerId }
 import ./wheel { Wheel }
 
 // A tick, as the number since the script began and as the counter showed it.
@@ -14,14 +14,16 @@ data Difference { tick: Tick, list: Firing?, wheel: Firing? }
 
 pub data Mismatch { line_number: Int, at: Instant, list: Firing?, wheel: Firing? }
 
+// The first pair that differs among the timers left at the end. None means that a side has no more.
+pub data PendingMismatch { at: Instant, list: PendingTimer?, wheel: PendingTimer? }
+
+pub type Verdict =
+  | agree(pending_count: Size)
+  | firings_differ(Mismatch)
+  | pending_differ(PendingMismatch)
+
 // The counts stop at the mismatch, if there is one.
-pub data Outcome {
-  ticks: Int,
-  firings: Int,
-  list_steps: Int,
-  wheel_steps: Int,
-  mismatch: Mismatch?,
-}
+pub data Outcome { ticks: Int, firings: Int, list_steps: Int, wheel_steps: Int, verdict: Verdict }
 
 // One move of the counter, which covers the `span` ticks up to and including `end`.
 type Move { end: Tick, span: Span }
@@ -43,7 +45,10 @@ type Pair {
 pub fn run<E>(script: Script, on_firing: fn(Instant, TimerId) fails E) -> Outcome {
   proved require have_timers_below(script.lines, script.names.size)
 
-  claim if succeeds { (result.mismatch is none) == (agreed never failed) }
+  claim if succeeds {
+    (result.verdict is not :firings_differ(_)) == (agreed never failed)
+  }
+
   claim if succeeds {
     Pair.run.calls.size == 1
       and any Pair.run(_, lines, _) returned outcome { lines == script.lines and outcome == result }
@@ -83,7 +88,7 @@ fn Pair.run<E>(edit self, lines: [Line], on_firing: fn(Instant, TimerId) fails E
 
   // The lines are obeyed in order, and only a mismatch leaves any out.
   claim before Pair.obey(_, command, _) { lines.get(Pair.obey.calls.size)?.command == command }
-  claim if succeeds and result.mismatch is none {
+  claim if succeeds and result.verdict is not :firings_differ(_) {
     Pair.obey.calls.size == lines.size
       and result.ticks == old @now.elapsed + lines.sum(line => line.command.ticks())
   }
@@ -99,8 +104,11 @@ fn Pair.run<E>(edit self, lines: [Line], on_firing: fn(Instant, TimerId) fails E
   // The run goes no further than the first difference, and that's the one which it reports.
   claim before Legacy.advance(_, _) { agreed never failed }
   claim before Legacy.next_firing(_) { agreed never failed }
-  claim if succeeds { (result.mismatch is none) == (agreed never failed) }
-  claim if succeeds and result.mismatch is some(mismatch) {
+  claim if succeeds {
+    (result.verdict is not :firings_differ(_)) == (agreed never failed)
+  }
+
+  claim if succeeds and result.verdict is :firings_differ(mismatch) {
     mismatch.line_number == lines[Pair.obey.calls.size - 1].number
       and any agreed failed difference {
         difference.tick == mismatch.at.reading
@@ -116,16 +124,16 @@ fn Pair.run<E>(edit self, lines: [Line], on_firing: fn(Instant, TimerId) fails E
     invariant @now.elapsed == old @now.elapsed + lines[..done].sum(each => each.command.ticks())
 
     @obey(line.command, on_firing) catch Difference(difference) {
-      return @outcome(Mismatch {
+      return @outcome(:firings_differ(Mismatch {
         line_number: line.number,
         at: @instant_of(difference.tick),
         list: difference.list,
         wheel: difference.wheel,
-      })
+      }))
     }
   }
 
-  @outcome(none)
+  @outcome(compare_pending(@list.pending(), @wheel.pending(), @now))
 }
 
 fn Pair.obey<E>(edit self, command: Command, on_firing: fn(Instant, TimerId) fails E) {
@@ -338,17 +346,27 @@ fn Move.fired_by(self, tick: Tick, answer: Firing?) -> Firing? {
   }
 }
 
+fn compare_pending(list: [PendingTimer], wheel: [PendingTimer], at: Instant) -> Verdict {
+  for index in 0..max(list.size, wheel.size) {
+    if list.get(index) != wheel.get(index) {
+      return :pending_differ(PendingMismatch { at, list: list.get(index), wheel: wheel.get(index) })
+    }
+  }
+
+  :agree(wheel.size)
+}
+
 // The tick has to be one of the latest move's.
 fn Pair.instant_of(self, tick: Tick) -> Instant {
   Instant { elapsed: @now.elapsed - Int(@now.reading -% tick), reading: tick }
 }
 
-fn Pair.outcome(self, mismatch: Mismatch?) -> Outcome {
+fn Pair.outcome(self, verdict: Verdict) -> Outcome {
   Outcome {
-    ticks: mismatch?.at.elapsed else @now.elapsed,
+    ticks: if verdict is :firings_differ(mismatch) { mismatch.at.elapsed } else { @now.elapsed },
     firings: @firings,
     list_steps: @list.steps(),
     wheel_steps: @wheel.steps,
-    mismatch,
+    verdict,
   }
 }

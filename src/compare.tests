@@ -14,7 +14,7 @@ fn trace_of(parsed: Script) -> List<(Int, TimerId)> {
     fired.push((at.elapsed, timer))
   })
 
-  expect outcome.mismatch is none and outcome.firings == fired.size
+  expect outcome.verdict is :agree(_) and outcome.firings == fired.size
   fired
 }
 
@@ -158,8 +158,12 @@ test "a script of any scale gives the model's firings" (first_reading: Tick, see
   expected = model.after(commands)
   expect fired
     == expected.fired.map(((tick, timer)) => (tick, u32.wrap(first_reading + tick), "{timer}"))
-  expect outcome.mismatch is none
+  expect outcome.verdict == :agree(expected.pending.size)
   expect outcome.ticks == expected.now and outcome.firings == expected.fired.size
+}
+
+fn Outcome.mismatch(self) -> Mismatch? {
+  if @verdict is :firings_differ(mismatch) { mismatch } else { none }
 }
 
 // Has the list give these answers first, where the wheel fires a and then b on the counter's
@@ -167,7 +171,7 @@ test "a script of any scale gives the model's firings" (first_reading: Tick, see
 fn mismatch_if_list_says(answers: [Firing?]) -> Mismatch? {
   for answer in answers { Legacy.next_firing.answer_next(answer) }
   parsed = script.parse("counter 4294967293\nstart a 4\nstart b 4\njump 10\njump 10")
-  run(parsed, (_, _) => {}).mismatch
+  run(parsed, (_, _) => {}).mismatch()
 }
 
 test "the first mismatch is found, whichever way the list goes wrong" {
@@ -194,11 +198,11 @@ test "the first mismatch is found, whichever way the list goes wrong" {
 test "a firing whose deadline is outside the move is reported when it happened" {
   stray = Firing { timer: 0, tick: each(u32(90), 0, 0xffff_ff00) }
   Legacy.next_firing.answer_next(stray)
-  expect run(script.parse("start a 90\ntick 100"), (_, _) => {}).mismatch
+  expect run(script.parse("start a 90\ntick 100"), (_, _) => {}).mismatch()
     == Mismatch { line_number: 2, at: Instant { elapsed: 1, reading: 1 }, list: stray, wheel: none }
 
   Legacy.next_firing.answer_next(stray)
-  expect run(script.parse("start a 90\nstart b 5\njump 10"), (_, _) => {}).mismatch == Mismatch {
+  expect run(script.parse("start a 90\nstart b 5\njump 10"), (_, _) => {}).mismatch() == Mismatch {
     line_number: 3,
     at: Instant { elapsed: 5, reading: 5 },
     list: stray,
@@ -242,6 +246,18 @@ fn expected_mismatch(
 fn firing_on(tick: Int, reading: Tick, next: (Int, TimerId)?) -> Firing? {
   (due, timer) = try next
   if due == tick { Firing { timer, tick: reading } } else { none }
+}
+
+// What a run has to report if the two sides fired alike.
+fn expected_ending(first_reading: Tick, list: Model, wheel: Model) -> Verdict {
+  in_list = list.left_pending(first_reading)
+  in_wheel = wheel.left_pending(first_reading)
+  if in_list == in_wheel { return :agree(in_list.size) }
+
+  var same = 0
+  while in_list.get(same) == in_wheel.get(same) { same += 1 }
+  at = Instant { elapsed: wheel.now, reading: u32.wrap(first_reading + wheel.now) }
+  :pending_differ(PendingMismatch { at, list: in_list.get(same), wheel: in_wheel.get(same) })
 }
 
 type Side = list | wheel
@@ -310,9 +326,35 @@ test "a slip on either side is reported where it first shows" (
     :wheel => expected_mismatch(first_reading, lines, sound.fired, faulty.fired)
   }
 
-  expect outcome.mismatch == mismatch
+  expect outcome.mismatch() == mismatch
   expect fired == sound.fired[..same] and outcome.firings == same
   expect outcome.ticks == (mismatch?.at.elapsed else sound.now)
+  if mismatch is none {
+    expect outcome.verdict == match side {
+      :list => expected_ending(first_reading, faulty, sound)
+      :wheel => expected_ending(first_reading, sound, faulty)
+    }
+  }
+}
+
+test "a slip after the last move shows in the timers left pending" (
+  first_reading: Tick,
+  seed: u32,
+  side: Side,
+) {
+  var rng = random.new(seed), pair = Pair.new(first_reading, model.timer_count)
+  commands = Model {}.any_commands(edit rng, 30)
+  sound = model.after(commands)
+  slip = any_slip(edit rng, sound)
+  _ = pair.run(numbered(commands), (_, _) => {})
+  pair.slip(side, slip)
+
+  expected = pair.outcome(match side {
+    :list => expected_ending(first_reading, with_slip(sound, slip), sound)
+    :wheel => expected_ending(first_reading, sound, with_slip(sound, slip))
+  })
+
+  expect pair.run([], (_, _) => panic("comparing fires nothing")) == expected
 }
 
 test "a fault of the wheel's is found in the second move of a jump" {
@@ -323,7 +365,7 @@ test "a fault of the wheel's is found in the second move of a jump" {
 
   outcome = pair.run(parsed.lines[1..], (_, _) => {})
   expect outcome.firings == 1 and outcome.ticks == 3_999_999_999
-  expect outcome.mismatch == Mismatch {
+  expect outcome.mismatch() == Mismatch {
     line_number: 3,
     at: Instant { elapsed: 3_999_999_999, reading: 4_000_000_006 },
     list: none,
@@ -357,7 +399,7 @@ fn check_losing_one(first_reading: Tick, commands: [Command], lost: Size) {
   with Legacy = ForgetfulList { firings_to_go: lost } {
     var pair = Pair.new(first_reading, model.timer_count)
     outcome = pair.run(lines, (_, _) => {})
-    expect outcome.mismatch is not none and outcome.mismatch == mismatch
+    expect outcome.mismatch() is not none and outcome.mismatch() == mismatch
     expect outcome.firings == same
   }
 }

@@ -44,7 +44,9 @@ fn warn_of_unstarted(parsed: Script) {
 
 // Returns whether the list and the wheel agreed.
 fn run(options: Options) -> Bool {
-  claim if succeeds { result == (compare.agreed never failed) }
+  claim if succeeds {
+    result == (compare.agreed never failed and compare.compare_pending returned :agree(_))
+  }
 
   parsed = read_script(options.file)
   warn_of_unstarted(parsed)
@@ -56,7 +58,7 @@ fn run(options: Options) -> Bool {
     })
 
     print(report.summary(outcome, parsed.names))
-    do_agree = outcome.mismatch is none
+    do_agree = outcome.verdict is :agree(_)
   }) catch e {
     fail Failure { exit_code: 3, message: "the output is incomplete: {e}" }
   }

@@ -109,3 +109,89 @@ test "a refused script gets only its error" with scenarios {
     }
   })
 }
+
+fn traced(lines: Str) -> CommandResult { run_command("--trace", input: lines.replace("; ", "\n")) }
+
+test "the timers left pending are counted, if there are any" with scenarios {
+  with_tool(() => {
+    expect traced("start a 777; tick 10") == CommandResult {
+      stdout: """
+        The list and the wheel agree on 0 firings in 10 ticks.
+        They also agree on 1 pending timer.
+        Steps of work: list 11, wheel 11, saved none.
+
+        """,
+    }
+
+    expect traced("start a 5; start a 9; repeat b 9; on a cancel b; tick 9") == CommandResult {
+      stdout: """
+        tick 9 (counter 9): a
+        The list and the wheel agree on 1 firing in 9 ticks.
+        Steps of work: list 16, wheel 15, saved 1 (6.2%).
+
+        """,
+    }
+
+    expect traced("cancel late; on late start next 2; start late 1; repeat beat 1")
+      == CommandResult {
+        stdout: """
+          The list and the wheel agree on 0 firings in 0 ticks.
+          They also agree on 2 pending timers.
+          Steps of work: list 3, wheel 2, saved 1 (33.3%).
+
+          """,
+      }
+  })
+}
+
+test "comparing what's pending fires nothing and counts no steps" with scenarios {
+  lines = "counter 4294967290; repeat beat 4; start idle 12; start gone 50; start far 2147483647; "
+    + "on idle start extra 1; on idle cancel beat; cancel gone; jump 9"
+  with_tool(() => {
+    expect traced(lines) == CommandResult {
+      stdout: """
+        tick 4 (counter 4294967294): beat
+        tick 8 (counter 2): beat
+        The list and the wheel agree on 2 firings in 9 ticks.
+        They also agree on 3 pending timers.
+        Steps of work: list 21, wheel 19, saved 2 (9.5%).
+
+        """,
+    }
+  })
+}
+
+test "a name that's misspelled twice gets one warning, and leaves a timer pending" with scenarios {
+  lines = "# One name is misspelled twice.; start reply 3; on replay cancel deadline; "
+    + "cancel replay; start deadline 20; jump 4"
+  with_tool(() => {
+    expect traced(lines) == CommandResult {
+      stdout: """
+        tick 3 (counter 3): reply
+        The list and the wheel agree on 1 firing in 4 ticks.
+        They also agree on 1 pending timer.
+        Steps of work: list 6, wheel 5, saved 1 (16.6%).
+
+        """,
+      stderr: "understudy: line 3: warning: nothing starts replay\n",
+    }
+  })
+}
+
+test "a list that has lost a pending timer is a mismatch, with exit code 1" with scenarios {
+  Legacy.pending.answer_next([])
+
+  with_tool(() => {
+    expect traced("start a 777; tick 10") == CommandResult {
+      exit_code: 1,
+      stdout: """
+        The first mismatch is in the timers left pending at tick 10 (counter 10):
+          the list has no more
+          the wheel has a, due at counter 777
+        They agreed on 0 firings before that.
+        Steps of work: list 11, wheel 11, saved none.
+
+        """,
+    }
+  })
+}

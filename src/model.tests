@@ -2,7 +2,7 @@
 // it passes straight from one deadline to the next, so a script can run for many laps.
 import random
 import ./script { Command, Operation }
-import ./ticks { Span, Tick, TimerId, max_span }
+import ./ticks { PendingTimer, Span, Tick, TimerId, max_span }
 
 pub data Pending { timer: TimerId, due: Int, period: Int? }
 
@@ -62,6 +62,15 @@ fn Model.fire_next(edit self, end: Int) -> Bool {
   }
 
   true
+}
+
+// The pending timers in the order they're due, as the counter would show them.
+pub fn Model.left_pending(self, first_reading: Tick) -> List<PendingTimer> {
+  @pending.sorted_by(entry => entry.due).map(entry => PendingTimer {
+    timer: entry.timer,
+    due: u32.wrap(first_reading + entry.due),
+    period: entry.period.map(period => u32(period)),
+  })
 }
 
 pub const timer_count = 12

@@ -1,22 +1,29 @@
 // Puts a comparison's results into words.
 
-import ./compare { Instant, Mismatch, Outcome }
-import ./ticks { Firing }
+import ./compare { Instant, Mismatch, Outcome, PendingMismatch }
+import ./ticks { Firing, PendingTimer, TimerId }
 
 pub fn firing_line(at: Instant, name: Str) -> Text { "{when(at)}: {name}\n" }
 
 pub fn summary(outcome: Outcome, names: [Text]) -> Text {
   firings = outcome.firings.with_noun("firing", "firings")
-  verdict = if outcome.mismatch is some(mismatch) {
-    "{mismatch_lines(mismatch, names)}\nThey agreed on {firings} before that."
-  } else {
-    "The list and the wheel agree on {firings} in {outcome.ticks.with_noun("tick", "ticks")}."
+  so_far = "They agreed on {firings} before that."
+  verdict = match outcome.verdict {
+    :agree(pending_count) => agreement_lines(firings, outcome.ticks, pending_count)
+    :firings_differ(mismatch) => "{mismatch_lines(mismatch, names)}\n{so_far}"
+    :pending_differ(mismatch) => "{pending_mismatch_lines(mismatch, names)}\n{so_far}"
   }
 
   "{verdict}\n{work_line(outcome.list_steps, outcome.wheel_steps)}\n"
 }
 
 fn when(at: Instant) -> Text { "tick {at.elapsed} (counter {at.reading})" }
+
+fn agreement_lines(firings: Str, elapsed: Int, pending_count: Size) -> Text {
+  fired = "The list and the wheel agree on {firings} in {elapsed.with_noun("tick", "ticks")}."
+  if pending_count == 0 { return fired }
+  "{fired}\nThey also agree on {pending_count.with_noun("pending timer", "pending timers")}."
+}
 
 fn mismatch_lines(mismatch: Mismatch, names: [Text]) -> Text {
   """
@@ -28,15 +35,31 @@ fn mismatch_lines(mismatch: Mismatch, names: [Text]) -> Text {
 
 fn action(answer: Firing?, at: Instant, names: [Text]) -> Text {
   firing = answer else return "had nothing to fire"
-
-  // Nothing has checked the number of a timer that only the list fired.
-  name = names.get(firing.timer) else "a timer that isn't in the script"
-  fired = "fired {name}"
+  fired = "fired {name_of(firing.timer, names)}"
   if firing.tick == at.reading {
     fired
   } else {
     "{fired}, which it had due at counter {firing.tick}"
   }
+}
+
+fn pending_mismatch_lines(mismatch: PendingMismatch, names: [Text]) -> Text {
+  """
+    The first mismatch is in the timers left pending at {when(mismatch.at)}:
+      the list {holding(mismatch.list, names)}
+      the wheel {holding(mismatch.wheel, names)}
+    """
+}
+
+fn holding(next: PendingTimer?, names: [Text]) -> Text {
+  pending = next else return "has no more"
+  held = "has {name_of(pending.timer, names)}, due at counter {pending.due}"
+  if pending.period is some(period) { "{held}, with period {period}" } else { held }
+}
+
+// Nothing has checked the number of a timer that only the list has.
+fn name_of(timer: TimerId, names: [Text]) -> Text {
+  names.get(timer) else "a timer that isn't in the script"
 }
 
 fn work_line(list_steps: Int, wheel_steps: Int) -> Text {

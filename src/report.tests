@@ -16,7 +16,14 @@ test "a mismatch says which side fired which timer, and both clocks" {
     wheel: Firing { timer: 0, tick: 40 },
   }
 
-  outcome = Outcome { ticks: 9_000_000_000, firings: 2, list_steps: 8, wheel_steps: 6, mismatch }
+  outcome = Outcome {
+    ticks: 9_000_000_000,
+    firings: 2,
+    list_steps: 8,
+    wheel_steps: 6,
+    verdict: :firings_differ(mismatch),
+  }
+
   expect summary(outcome, ["reply", "resend"]) == """
     The first mismatch is at tick 9000000000 (counter 40), during line 12:
       the list fired resend
@@ -24,5 +31,22 @@ test "a mismatch says which side fired which timer, and both clocks" {
     They agreed on 2 firings before that.
     Steps of work: list 8, wheel 6, saved 2 (25.0%).
 
+    """
+}
+
+expect agreement_lines("0 firings", 1, 5000).lines()[1]
+  == "They also agree on 5,000 pending timers."
+
+test "a mismatch in what's pending says what each side has, and both clocks" {
+  mismatch = PendingMismatch {
+    at: Instant { elapsed: 9_000_000_000, reading: 40 },
+    list: PendingTimer { timer: 1, due: 7777, period: none },
+    wheel: PendingTimer { timer: 0, due: 777, period: 3000 },
+  }
+
+  expect pending_mismatch_lines(mismatch, ["a"]) == """
+    The first mismatch is in the timers left pending at tick 9000000000 (counter 40):
+      the list has a timer that isn't in the script, due at counter 7777
+      the wheel has a, due at counter 777, with period 3000
     """
 }
