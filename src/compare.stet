@@ -2,6 +2,7 @@
 
 import ./buckets { ticks_until }
 import ./legacy { Counter, Legacy, TimerList }
+import ./progress { Progress }
 import ./script { Command, Line, Operation, Script, have_timers_below }
 import ./ticks { Firing, PendingTimer, Span, Tick, TimerId }
 import ./wheel { Wheel }
@@ -68,7 +69,12 @@ pub fn run<E>(script: Script, on_firing: fn(Instant, TimerId) fails E) -> Outcom
   claim never uses Wheel.next_firing except [Pair.advance]
 
   var pair = Pair.new(script.first_reading, script.names.size)
-  pair.run(script.lines, on_firing)
+  outcome = pair.run(script.lines, on_firing)
+
+  // Damage to C's memory may only show when it's freed, which has to be before any verdict.
+  (take pair.list).close_list()
+  (take pair.counter).close_counter()
+  outcome
 }
 
 fn Pair.new(reading: Tick, timer_count: Size) -> Pair {
@@ -123,6 +129,7 @@ fn Pair.run<E>(edit self, lines: [Line], on_firing: fn(Instant, TimerId) fails E
     // Time passes by just what the lines so far have asked for.
     invariant @now.elapsed == old @now.elapsed + lines[..done].sum(each => each.command.ticks())
 
+    Progress.reach(:during_line(line.number))
     @obey(line.command, on_firing) catch Difference(difference) {
       return @outcome(:firings_differ(Mismatch {
         line_number: line.number,
@@ -133,6 +140,7 @@ fn Pair.run<E>(edit self, lines: [Line], on_firing: fn(Instant, TimerId) fails E
     }
   }
 
+  Progress.reach(:after_last_line)
   @outcome(compare_pending(@list.pending(), @wheel.pending(), @now))
 }
 
@@ -282,7 +290,7 @@ fn Pair.advance<E>(edit self, span: Span, on_firing: fn(Instant, TimerId) fails 
 
   // Both sides go by the counter, so comparing them can't show a fault in it.
   reading = @counter.advance(span)
-  if reading != @now.reading +% span { panic("the C counter moved by the wrong number of ticks") }
+  if reading != @now.reading +% span { legacy.reject_reading() }
 
   @now = Instant { elapsed: @now.elapsed + span, reading }
   move = Move { end: @now.reading, span }

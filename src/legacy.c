@@ -86,3 +86,7 @@ static PendingTimerList legacy_TimerList_pending(TimerList *self) {
 static int64_t legacy_TimerList_steps(TimerList *self) { return self->list.steps; }
 
 static void legacy_free_TimerList(TimerList *self) { free(self); }
+
+static void legacy_TimerList_close_list(TimerList *self) { legacy_free_TimerList(self); }
+
+static void legacy_Counter_close_counter(Counter *self) { legacy_free_Counter(self); }

@@ -1,6 +1,7 @@
 // The older C module in legacy/: a wrapping tick counter, and a sorted list of timers that reads
 // it. legacy.c answers the port.
 
+import tasks
 import ./ticks { Firing, PendingTimer, Span, Tick, TimerId }
 
 pub foreign type Counter
@@ -28,4 +29,16 @@ pub port Legacy {
   TimerList.pending(self) readonly -> List<PendingTimer>
 
   TimerList.steps(self) readonly -> Size
+
+  // Dropping a handle frees it too, but then a crash would go unnoticed.
+  TimerList.close_list(take self)
+  Counter.close_counter(take self)
+}
+
+pub fn reject_reading() -> never { panic("the C counter moved by the wrong number of ticks") }
+
+// Whether a panic is the C module's fault. A call that crashed panics in std/foreign, and one whose
+// answer is rejected panics in this file.
+pub fn caused(stop: tasks.StopDetails) -> Bool {
+  stop.file.starts_with("std/foreign") or stop.file.ends_with("legacy.stet")
 }

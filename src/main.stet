@@ -2,14 +2,18 @@
 //
 // Exits with 0 if the list and the wheel agree, 1 at a mismatch, 2 if the command line or the
 // script is wrong or can't be read, and 3 if output was lost. A crash in the C module, or a wrong
-// reading from its counter, is a panic, which exits with 101.
+// reading from its counter, exits with 101 and names its place in the script.
 import cli
 import io
+import runtime
 import system
+import tasks
 import ./compare
+import ./progress { Progress }
 import ./report
 import ./script { Script }
 import ./unstarted
+import ./legacy
 
 // Runs a script of timers on the old sorted list and on the timing wheel, and compares them.
 data Options {
@@ -43,18 +47,17 @@ fn warn_of_unstarted(parsed: Script) {
 }
 
 // Returns whether the list and the wheel agreed.
-fn run(options: Options) -> Bool {
+fn compare_and_print(parsed: Script, should_trace: Bool) -> Bool {
+  proved require script.have_timers_below(parsed.lines, parsed.names.size)
+
   claim if succeeds {
     result == (compare.agreed never failed and compare.compare_pending returned :agree(_))
   }
 
-  parsed = read_script(options.file)
-  warn_of_unstarted(parsed)
-
   var do_agree = false
   io.with_stdout(print => {
     outcome = compare.run(parsed, (at, timer) => {
-      if options.trace { print(report.firing_line(at, parsed.names[timer])) }
+      if should_trace { print(report.firing_line(at, parsed.names[timer])) }
     })
 
     print(report.summary(outcome, parsed.names))
@@ -64,6 +67,23 @@ fn run(options: Options) -> Bool {
   }
 
   do_agree
+}
+
+fn run(options: Options) -> Bool {
+  parsed = read_script(options.file)
+  warn_of_unstarted(parsed)
+  tasks.isolated(() => compare_and_print(parsed, options.trace)) catch tasks.StopReport(stop) {
+    fail failure_of(stop)
+  }
+}
+
+// The runtime has already logged where in the program's source it stopped.
+fn failure_of(stop: tasks.StopReport) -> Failure {
+  if stop.reason is :panic and runtime.last_stop() is some(details) and legacy.caused(details) {
+    Failure { exit_code: 101, message: "the C module failed {report.place_text(Progress.place())}" }
+  } else {
+    Failure { exit_code: if stop.reason is :memory { 102 } else { 101 }, message: "{stop}" }
+  }
 }
 
 fn main() -> u8 {

@@ -1,4 +1,5 @@
 // These tests run the real main and the real C code, on a simulated machine.
+import sim
 import server/scenarios { CommandResult, run_command }
 import ./legacy { Legacy }
 import ./ticks { Firing }
@@ -193,5 +194,19 @@ test "a list that has lost a pending timer is a mismatch, with exit code 1" with
 
         """,
     }
+  })
+}
+
+test "a counter that goes wrong names its line, keeps the trace and gets no verdict"
+    with scenarios {
+  readings: List<u32> = [1, 9]
+  for reading in readings { Legacy.advance.answer_next(reading) }
+  Legacy.next_firing.answer_next(Firing { timer: 0, tick: 1 })  // The real counter hasn't moved.
+  sim.allow_panics(1)
+
+  with_tool(() => {
+    ran = traced("start a 1; tick; # A comment; jump 5; tick")
+    expect ran.exit_code == 101 and ran.stdout == "tick 1 (counter 1): a\n"
+    expect ran.stderr.lines().has("understudy: the C module failed during line 4")
   })
 }

@@ -1,6 +1,7 @@
 // Puts a comparison's results into words.
 
 import ./compare { Instant, Mismatch, Outcome, PendingMismatch }
+import ./progress { Place }
 import ./ticks { Firing, PendingTimer, TimerId }
 
 pub fn firing_line(at: Instant, name: Str) -> Text { "{when(at)}: {name}\n" }
@@ -15,6 +16,14 @@ pub fn summary(outcome: Outcome, names: [Text]) -> Text {
   }
 
   "{verdict}\n{work_line(outcome.list_steps, outcome.wheel_steps)}\n"
+}
+
+pub fn place_text(place: Place) -> Text {
+  match place {
+    :before_first_line => "before the first line"
+    :during_line(number) => "during line {number}"
+    :after_last_line => "after the last line"
+  }
 }
 
 fn when(at: Instant) -> Text { "tick {at.elapsed} (counter {at.reading})" }

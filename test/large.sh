@@ -21,7 +21,15 @@ awk '/^tick/ { n++; if ($2 != n * 10000 || $5 != n) exit 1 } END { if (n != 2000
 printf 'counter 4294900000\nrepeat a 100000\nstart b 300001\ntick 300000\n' | "$PROGRAM" > out
 grep -qx 'The list and the wheel agree on 3 firings in 300,000 ticks\.' out
 
-# However many names are never started, each gets its one warning, in order.
+# However many names are never started, each gets its one warning, in order. A development
+# build's runtime may add a note of its own, about a long task.
 awk 'BEGIN { for (i = 0; i < 100000; i++) print "cancel t" (1 + i % 50000) }' | "$PROGRAM" > out 2> err
-awk '$0 != "understudy: line " NR ": warning: nothing starts t" NR { exit 1 }
-  END { if (NR != 50000) exit 1 }' err
+awk '/^understudy/ && $0 != "understudy: line " NR ": warning: nothing starts t" NR { exit 1 }' err
+[ "$(grep -c '^understudy' err)" = 50000 ]
+
+# A great many timers can be left pending, on both sides of the wrap.
+awk 'BEGIN {
+  print "counter 4000000000"
+  for (i = 200000; i > 0; i--) print "repeat " i, i * 10000
+}' | "$PROGRAM" > out
+grep -qx 'They also agree on 200,000 pending timers\.' out

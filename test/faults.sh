@@ -1,0 +1,104 @@
+#!/bin/sh
+# Builds a copy of the program with faults put in its source, and checks how each is reported.
+# Each fault has its own number that sets it off, so one build serves for them all.
+set -eu
+
+project=$(dirname "$0")/..
+cp -R "$project/package.stet" "$project/legacy" "$project/src" .
+
+# Adds standard input to a file, after the one line that has the given text.
+insert_after() {
+  [ "$(grep -cF -- "$2" "$1")" = 1 ] || { echo "expected one line with '$2' in $1"; exit 1; }
+  line=$(grep -nF -- "$2" "$1" | cut -d: -f1)
+  { head -n "$line" "$1"; cat; tail -n "+$((line + 1))" "$1"; } > edited
+  mv edited "$1"
+}
+
+insert_after legacy/timer_list.c 'timer->period = period;' <<'END'
+  static struct timer stray;
+  if (delay == 777) return;
+  if (delay == 701) timer->due++;
+  if (delay == 702) timer->period = 0xffffffff;
+  if (delay == 703) { stray = *timer; timer = &stray; }
+  if (delay == 704) *(volatile int *)NULL = 1;
+  if (delay == 705) list->steps = -9;
+END
+insert_after legacy/timer_list.c 'if (ticks_after(later->due, timer->due)) break;' <<'END'
+    if (delay == 706) break;
+END
+insert_after legacy/timer_list.c 'timer->previous->next = later->previous = timer;' <<'END'
+  if (delay == 707) timer->next = timer;
+  if (delay == 708) timer->next = NULL;
+END
+insert_after legacy/timer_list.c 'list->counter = counter;' <<'END'
+  if (counter->now == 709) *(volatile int *)NULL = 1;
+END
+insert_after legacy/ticks.c 'counter->now += ticks;' <<'END'
+  if (ticks == 710) counter->now++;
+END
+insert_after src/legacy.c '#include "timer_list.h"' <<'END'
+#define free(self) (sizeof *(self) == sizeof(tick_t) && *(tick_t *)(self) == 711 ? abort() : free(self))
+END
+insert_after src/wheel.stet 'due = @serving +% delay' <<'END'
+  if delay == 712 { panic("a fault in the wheel") }
+END
+stet build --dev -o faulty
+
+# Runs a script whose lines are separated by semicolons, and checks its exit code.
+run() {
+  script=$2
+  code=0
+  echo "$script" | tr ';' '\n' | ./faulty --trace > out 2> err || code=$?
+  [ "$code" = "$1" ] || { echo "$script: expected exit code $1, but got $code"; cat err; exit 1; }
+}
+
+# Takes a script that ends on tick 10, and then what the list and the wheel are said to have.
+expect_pending() {
+  run 1 "$1"
+  sed '$s/^Steps of work: .*/Steps/' out > report
+  diff - report <<END
+The first mismatch is in the timers left pending at tick 10 (counter 10):
+  the list has $2
+  the wheel has $3
+They agreed on 0 firings before that.
+Steps
+END
+}
+
+# Lost, late, with the wrong period, unknown, out of order, and linked in a circle.
+expect_pending 'start a 777; tick 10' 'no more' 'a, due at counter 777'
+expect_pending 'start a 701; tick 10' 'a, due at counter 702' 'a, due at counter 701'
+expect_pending 'repeat a 702; tick 10' \
+  'a, due at counter 702, with period 4294967295' 'a, due at counter 702, with period 702'
+expect_pending 'start a 703; tick 10' \
+  "a timer that isn't in the script, due at counter 703" 'a, due at counter 703'
+expect_pending 'start a 706; start b 706; tick 10' 'b, due at counter 706' 'a, due at counter 706'
+expect_pending 'start a 707; tick 10' 'a, due at counter 707' 'no more'
+
+run 1 'start a 703; jump 703'
+grep -qx "  the list fired a timer that isn't in the script" out
+
+# Takes a script, the place that has to be named, and all of standard output.
+expect_failure() {
+  run 101 "$1"
+  grep -qx "understudy: the C module failed $2" err || { echo "$1: not $2"; cat err; exit 1; }
+  [ "$(cat out)" = "$3" ] || { echo "$1: expected '$3', but got: $(cat out)"; exit 1; }
+}
+
+fired='tick 1 (counter 1): b'
+expect_failure 'counter 709; tick' 'before the first line' ''
+expect_failure 'start a 704; tick 10' 'during line 1' ''
+expect_failure '# A comment; start b 1; on b start a 704;; jump 9; tick' 'during line 5' "$fired"
+expect_failure 'start b 1; tick; jump 710' 'during line 3' "$fired"
+expect_failure 'start b 1; tick; start a 705' 'after the last line' "$fired"
+expect_failure 'start b 1; tick; start a 708' 'after the last line' "$fired"
+expect_failure 'start b 1; jump 711' 'after the last line' "$fired"
+expect_failure 'start a 701; jump 711; tick' 'during line 2' ''
+
+# A trace that's longer than any buffer is still whole.
+run 101 'repeat b 1; jump 20000; start a 704'
+[ "$(wc -l < out)" -eq 20000 ]
+
+# The C module isn't blamed for the wheel's fault.
+run 101 'start a 712'
+if grep 'the C module failed' err; then exit 1; fi
