@@ -9,11 +9,11 @@ import runtime
 import system
 import tasks
 import ./compare
+import ./legacy
 import ./progress { Progress }
 import ./report
 import ./script { Script }
 import ./unstarted
-import ./legacy
 
 // Runs a script of timers on the old sorted list and on the timing wheel, and compares them.
 data Options {
@@ -47,17 +47,18 @@ fn warn_of_unstarted(parsed: Script) {
 }
 
 // Returns whether the list and the wheel agreed.
-fn compare_and_print(parsed: Script, should_trace: Bool) -> Bool {
-  proved require script.have_timers_below(parsed.lines, parsed.names.size)
-
+fn run(options: Options) -> Bool {
   claim if succeeds {
     result == (compare.agreed never failed and compare.compare_pending returned :agree(_))
   }
 
+  parsed = read_script(options.file)
+  warn_of_unstarted(parsed)
+
   var do_agree = false
   io.with_stdout(print => {
     outcome = compare.run(parsed, (at, timer) => {
-      if should_trace { print(report.firing_line(at, parsed.names[timer])) }
+      if options.trace { print(report.firing_line(at, parsed.names[timer])) }
     })
 
     print(report.summary(outcome, parsed.names))
@@ -69,12 +70,9 @@ fn compare_and_print(parsed: Script, should_trace: Bool) -> Bool {
   do_agree
 }
 
-fn run(options: Options) -> Bool {
-  parsed = read_script(options.file)
-  warn_of_unstarted(parsed)
-  tasks.isolated(() => compare_and_print(parsed, options.trace)) catch tasks.StopReport(stop) {
-    fail failure_of(stop)
-  }
+// A panic ends only the run, so that it can be reported.
+fn run_isolated(options: Options) -> Bool {
+  tasks.isolated(() => run(options)) catch tasks.StopReport(stop) { fail failure_of(stop) }
 }
 
 // The runtime has already logged where in the program's source it stopped.
@@ -88,7 +86,7 @@ fn failure_of(stop: tasks.StopReport) -> Failure {
 
 fn main() -> u8 {
   options = cli.read<Options>("understudy") catch e { return cli.report(e) }
-  do_agree = run(options) catch failure {
+  do_agree = run_isolated(options) catch failure {
     return io.report(failure.exit_code, "understudy: {system.unquoted_line(failure.message)}")
   }
 

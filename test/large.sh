@@ -24,8 +24,9 @@ grep -qx 'The list and the wheel agree on 3 firings in 300,000 ticks\.' out
 # However many names are never started, each gets its one warning, in order. A development
 # build's runtime may add a note of its own, about a long task.
 awk 'BEGIN { for (i = 0; i < 100000; i++) print "cancel t" (1 + i % 50000) }' | "$PROGRAM" > out 2> err
-awk '/^understudy/ && $0 != "understudy: line " NR ": warning: nothing starts t" NR { exit 1 }' err
-[ "$(grep -c '^understudy' err)" = 50000 ]
+grep '^understudy' err > warnings
+awk '$0 != "understudy: line " NR ": warning: nothing starts t" NR { exit 1 }' warnings
+[ "$(wc -l < warnings)" -eq 50000 ]
 
 # A great many timers can be left pending, on both sides of the wrap.
 awk 'BEGIN {
