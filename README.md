@@ -84,6 +84,8 @@ Of the wheel, whatever the counter reads, across its wrap too:
 - A jump gives the same next firing as advancing one tick at a time, and leaves the same timers
   pending in the same order, whatever is started or canceled between firings. That's for a move of
   less than a lap of the counter. A run splits a longer jump into such moves.
+- Its listing of the pending timers has each of them once and no other, with its deadline and
+  period, in the order they're due, and ties in the order they were set. Listing changes nothing.
 - Every call ends, and none panics, unless memory runs out or the count of steps passes 2^63 - 1.
   No script can give it the number of a timer that it doesn't have.
 
@@ -96,15 +98,20 @@ Of a run, from the point where the script has been read:
   before either side is asked for another.
 - After each move of the counter, both sides are asked for firings until neither has any left, and
   each pair of answers is compared. However the timers restart one another, there are only so many.
-- The run finds a mismatch if and only if two answers differ, and goes no further. It gives that
-  line, and the counter's reading at the earliest tick of the move on which either side says that it
-  fired, or at the move's end if neither names one of its ticks.
+- The run finds a mismatch in the firings if and only if two answers differ, and goes no further.
+  It gives that line, and the counter's reading at the earliest tick of the move on which either
+  side says that it fired, or at the move's end if neither names one of its ticks.
+- Otherwise both sides list their pending timers after the last line. The run agrees if and only if
+  the two listings are the same, and else gives the first pair that differs. To compare them, it
+  asks for no firing, performs no operation and doesn't move the counter.
 
 These proofs stop at the calls into C and at the printing, so they don't show that a whole run ends
 or can't crash.
 
 ## What's only tested
-- The C module, which runs in a sandboxed process of its own.
+- The C module, which runs in a sandboxed process of its own. That includes listing its pending
+  timers, and counting no steps for it.
+- The warnings, and naming the place where the C module failed.
 - That a script's text is read as the right commands, and that a run starts from its `counter`.
 - The trace, the report's words, its counts of firings and steps, the exit code, and turning a
   reading into the number of ticks since the script began.
@@ -112,7 +119,8 @@ or can't crash.
 The tests compare whole runs with two plain models whose time never wraps. One passes a tick at a
 time, on short scripts. The other takes delays up to the longest and jumps of several laps, from any
 reading. To test the report of a mismatch, they put a fault in either side partway through such a
-script, and work out from the model where it has to show first.
+script, and work out from the model where it has to show first. test/faults.sh builds a copy with
+faults in the C itself, such as a lost timer, a late one and a null pointer.
 
 ## What's checked at run time
 Each time the counter moves, its reading has to have moved by just the ticks that were asked for.

@@ -123,6 +123,26 @@ fn Pair.run<E>(edit self, lines: [Line], on_firing: fn(Instant, TimerId) fails E
       }
   }
 
+  // If they fired alike, the verdict is that of comparing what each has left after the last line.
+  claim before Legacy.pending(_) { Pair.obey.calls.size == lines.size and agreed never failed }
+  claim if succeeds and result.verdict is not :firings_differ(_) {
+    last compare_pending(in_list, in_wheel, at) returned verdict
+      and verdict == result.verdict
+      and at == @now
+      and (last Legacy.pending returned answer and answer == in_list)
+      and in_wheel == @wheel.pending()
+  }
+
+  // Only a line can set or fire a timer, or move the counter, so that comparison does none of them.
+  claim never uses Pair.advance except [Pair.obey]
+
+  // Each line is noted before it's obeyed, in case the C module fails.
+  claim before Pair.obey(_, _, _) {
+    last Progress.reach(place) returned _
+      and place is :during_line(number)
+      and lines.get(Pair.obey.calls.size)?.number == number
+  }
+
   for done, line in lines {
     invariant Pair.obey.calls.size == done and agreed never failed
 
@@ -355,7 +375,21 @@ fn Move.fired_by(self, tick: Tick, answer: Firing?) -> Firing? {
 }
 
 fn compare_pending(list: [PendingTimer], wheel: [PendingTimer], at: Instant) -> Verdict {
+  claim match result {
+    :agree(count) => list == wheel and count == list.size
+    :firings_differ(_) => false
+    :pending_differ(mismatch) => mismatch.at == at
+      and mismatch.list != mismatch.wheel
+      and any same in 0..=min(list.size, wheel.size) {
+        list[..same] == wheel[..same]
+          and mismatch.list == list.get(same)
+          and mismatch.wheel == wheel.get(same)
+      }
+  }
+
   for index in 0..max(list.size, wheel.size) {
+    invariant index <= min(list.size, wheel.size) and list[..index] == wheel[..index]
+
     if list.get(index) != wheel.get(index) {
       return :pending_differ(PendingMismatch { at, list: list.get(index), wheel: wheel.get(index) })
     }

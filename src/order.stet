@@ -2,7 +2,7 @@
 
 import ./ticks { TimerId }
 
-pub spec type Order { pub readonly turns: List<Int>, next_turn: Int }
+pub spec type Order { pub readonly turns: List<Int>, pub readonly next_turn: Int }
   claim every turn in @turns { turn < @next_turn }
 
 pub spec fn initial(timer_count: Size) -> Order {

@@ -112,8 +112,38 @@ pub fn Queues.first(self, bucket: Bucket) -> TimerId? {
 
 // The bucket's timers, from first to last.
 pub fn Queues.timers_in(self, bucket: Bucket) -> List<TimerId> {
+  claim every timer in result { timer < @timer_count() and @bucket_of(timer) == bucket }
+  claim every timer in 0..@timer_count() {
+    if @bucket_of(timer) == bucket { result.has(timer) }
+  }
+
+  claim every j in 0..result.size {
+    every i in 0..j { @turn(result[i]) < @turn(result[j]) }
+  }
+
+  claim terminates
+
   var timers = List<TimerId>(), next = @firsts[bucket]
   while next is some(timer) {
+    invariant if next is some(id) { id < @timer_count() and @bucket_of(id) == bucket }
+    invariant every seen in timers {
+      seen < @timer_count()
+        and @bucket_of(seen) == bucket
+        and if next is some(id) { @turn(seen) < @turn(id) }
+    }
+
+    invariant every other in 0..@timer_count() {
+      if @bucket_of(other) == bucket {
+        timers.has(other) or (next is some(id) and (id == other or @turn(id) < @turn(other)))
+      }
+    }
+
+    invariant every j in 0..timers.size {
+      every i in 0..j { @turn(timers[i]) < @turn(timers[j]) }
+    }
+
+    decreases if next is some(id) { @pushes.next_turn - @turn(id) } else { 0 }
+
     timers.push(timer)
     next = @links[timer].next
   }

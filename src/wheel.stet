@@ -232,10 +232,53 @@ pub fn Wheel.cancel(edit self, timer: TimerId) {
   add_steps(edit @steps, 1)
 }
 
+// Whether one timer is due before the other, or on the same tick having been set first.
+pub spec fn Wheel.is_ahead(self, timer: TimerId, other: TimerId) -> Bool {
+  @is_pending(timer)
+    and @is_pending(other)
+    and (@wait(timer) < @wait(other)
+      or (@wait(timer) == @wait(other) and @turn(timer) < @turn(other)))
+}
+
 // Lists the pending timers in the order they're due, and ties in the order they were set.
 pub fn Wheel.pending(self) -> List<PendingTimer> {
+  claim every entry in result {
+    @is_pending(entry.timer)
+      and ticks_until(entry.due, @serving) == @wait(entry.timer)
+      and entry.period == @period(entry.timer)
+  }
+
+  claim every timer in 0..@timer_count() {
+    if @is_pending(timer) {
+      any entry in result { entry.timer == timer }
+    }
+  }
+
+  claim every j in 0..result.size {
+    every i in 0..j { @is_ahead(result[i].timer, result[j].timer) }
+  }
+
+  claim never panics
+  claim terminates
+
   var timers = List<TimerId>()
-  for bucket in 0..buckets.count { timers.append(@queues.timers_in(bucket)) }
+  for bucket in 0..buckets.count {
+    invariant every timer in timers {
+      timer < @timer_count() and @queues.bucket_of(timer) is some(lower) and lower < bucket
+    }
+
+    invariant every timer in 0..@timer_count() {
+      if @queues.bucket_of(timer) is some(lower) and lower < bucket { timers.has(timer) }
+    }
+
+    invariant every j in 0..timers.size {
+      every i in 0..j {
+        if @wait(timers[i]) == @wait(timers[j]) { @turn(timers[i]) < @turn(timers[j]) }
+      }
+    }
+
+    timers.append(@queues.timers_in(bucket))
+  }
 
   // A coarse bucket mixes deadlines. Ties share a bucket, and the sort keeps their order.
   timers.sort_by_int(timer => Int(@settings[timer].due -% @serving))
