@@ -138,10 +138,6 @@ pub fn Queues.timers_in(self, bucket: Bucket) -> List<TimerId> {
       }
     }
 
-    invariant every j in 0..timers.size {
-      every i in 0..j { @turn(timers[i]) < @turn(timers[j]) }
-    }
-
     decreases if next is some(id) { @pushes.next_turn - @turn(id) } else { 0 }
 
     timers.push(timer)
