@@ -45,7 +45,7 @@ order they were set: each one's name, deadline and period. Here the list has los
 
 The exit code is 0 if they agree, 1 at a mismatch, 2 if the script or the command line is wrong or
 can't be read, 3 if output was lost, and 101 if the C module crashes or its counter goes wrong.
-Then the firings traced so far are printed with no verdict, and standard error names the place,
+With 101, the firings traced so far are printed with no verdict, and standard error names the place,
 which may also be "before the first line" or "after the last line":
 
     understudy: the C module failed during line 1
