@@ -14,6 +14,10 @@ None.
 6. The wheel never panics or hangs, which would lose every timer.
 7. Comparing what's pending, or giving a warning, never changes a firing or the counts of firings,
    ticks and steps.
+8. Every step belongs to exactly one tick, so each side's ticks add up to its total.
+9. A run never exits with 0 if the wheel went over budget on any tick, even within a jump or on the
+   last tick.
+10. Measuring ticks never changes a firing, the verdict on agreement, or the totals.
 
 ## Other rules
 - The C counter is the only clock. The wheel is given its readings, and copes with the wrap as the
@@ -36,6 +40,14 @@ None.
   the firings that it has traced, and gives no verdict.
 - The C module is set up "before the first line", even if that's a `counter`. Its steps are read and
   it's closed "after the last line", or after a mismatch in a firing, during that mismatch's line.
+  With `--worst` or a `budget`, its steps are also read during each line, so a count that's below 0
+  is a failure of the C module there.
+- `tick 0` and `jump 0` reach no new tick, so they don't bring a new budget into force.
+- A script whose only budget is `budget none`, or comes after the last tick, still gets the line of
+  ticks over budget.
+- At the counter's wrap, the timers that were waiting for it are cascaded, however soon they're due.
+- A run with neither `--worst` nor a `budget` measures no ticks. With them, a jump still skips idle
+  ticks, and memory doesn't grow with the number of ticks.
 - Names are compared byte for byte, so `a` and `A` are different timers.
 - If the list fires a timer that isn't in the script, that's reported as a mismatch.
 - Lines end with LF or CR LF. Any other line break is refused, even in a comment.
