@@ -8,10 +8,14 @@ import ./ticks { Firing, PendingTimer, Span, Tick, TimerId }
 
 type Setting { due: Tick, period: Span? }
 
+// A coarse bucket that opened, how many timers it held, and the wheel's steps once it was spread.
+pub data Cascade { tick: Tick, timers: Int, total_steps: Int }
+
 pub type Wheel {
   // Delays count from this tick, which trails the counter after a jump.
   pub readonly serving: Tick,
   pub readonly steps: Int,  // One for each link, unlink and search for the next bucket.
+  pub readonly cascades: List<Cascade>,  // Those of the latest call of `next_firing`, in order.
   settings: List<Setting>,  // A timer's setting only counts while it's in a queue.
   queues: Queues,
   starts: ProofOnly<Order>,
@@ -196,6 +200,7 @@ pub fn Wheel.new(now: Tick, timer_count: Size) -> Wheel {
   Wheel {
     serving: now,
     steps: 0,
+    cascades: [],
     settings: List.filled(timer_count, Setting { due: now, period: none }),
     queues: Queues.new(timer_count),
     starts: proof_only(order.initial(timer_count)),
@@ -301,6 +306,7 @@ pub fn Wheel.next_firing(edit self, now: Tick) -> Firing? {
     (old self).is_pending(firing.timer) and (old self).wait(firing.timer) <= now -% old @serving
   }
 
+  @cascades.clear()
   while @queues.lowest_occupied() is some(bucket) {
     invariant @follows(old self, exception: none)
     invariant ticks_until(@serving, old @serving) <= ticks_until(now, old @serving)
@@ -355,6 +361,7 @@ fn Wheel.cascade(edit self, bucket: Bucket) {
   claim terminates
 
   @serving +%= u32(buckets.opens_in(bucket, @serving))
+  var timers = 0
   while @queues.first(bucket) is some(timer) {
     invariant @queues.timer_count() == @settings.size
     invariant every id in 0..@settings.size {
@@ -382,7 +389,10 @@ fn Wheel.cascade(edit self, bucket: Bucket) {
     @queues.remove(timer)
     @queues.push(buckets.holding(@settings[timer].due, @serving), timer)
     add_steps(edit @steps, 2)
+    timers += 1
   }
+
+  @cascades.push(Cascade { tick: @serving, timers, total_steps: @steps })
 }
 
 fn add_steps(edit steps: Int, count: Size) {

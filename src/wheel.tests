@@ -52,6 +52,23 @@ test "the longest jump takes only a few steps" {
   expect wheel.steps == 1 + 5 * 3 + 2
 }
 
+test "the cascades on the way to an answer are listed, until the next is asked for" {
+  var wheel = Wheel.new(0xffff_fff0, 3)
+  wheel.start(0, 16 + 70, none)
+  wheel.start(1, 16 + 71, none)
+  wheel.start(2, 16 + 200, none)
+  expect wheel.next_firing(199) == Firing { timer: 0, tick: 70 }
+  expect wheel.cascades == [
+    Cascade { tick: 0, timers: 3, total_steps: 3 + 7 },
+    Cascade { tick: 64, timers: 2, total_steps: 3 + 7 + 5 },
+  ]
+
+  expect wheel.next_firing(199) == Firing { timer: 1, tick: 71 }
+  expect wheel.cascades == []
+  expect wheel.next_firing(199) is none
+  expect wheel.cascades == [Cascade { tick: 192, timers: 1, total_steps: wheel.steps - 1 }]
+}
+
 test "a restart takes an unlink and a link, and canceling an idle timer takes no step" {
   var wheel = Wheel.new(0, 2)
   wheel.start(0, 5, none)
