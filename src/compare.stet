@@ -4,11 +4,8 @@ import ./buckets { ticks_until }
 import ./legacy { Counter, Legacy, TimerList }
 import ./progress { Progress }
 import ./script { Command, Line, Operation, Script, have_timers_below }
-import ./ticks { Firing, PendingTimer, Span, Tick, TimerId }
+import ./ticks { Firing, Instant, PendingTimer, Span, Tick, TimerId }
 import ./wheel { Wheel }
-
-// A tick, as the number since the script began and as the counter showed it.
-pub data Instant { elapsed: Int, reading: Tick }
 
 // What each side fired next on one tick. None means that it fired nothing more on that tick.
 data Difference { tick: Tick, list: Firing?, wheel: Firing? }

@@ -1,8 +1,8 @@
 // Puts a comparison's results into words.
 
-import ./compare { Instant, Mismatch, Outcome, PendingMismatch }
+import ./compare { Mismatch, Outcome, PendingMismatch }
 import ./progress { Place }
-import ./ticks { Firing, PendingTimer, TimerId }
+import ./ticks { Firing, Instant, PendingTimer, TimerId }
 
 pub fn firing_line(at: Instant, name: Str) -> Text { "{when(at)}: {name}\n" }
 

@@ -3,6 +3,9 @@
 // A reading of the counter, which wraps to 0 after its largest value.
 pub type Tick = u32
 
+// A tick, as the number since the script began and as the counter showed it.
+pub data Instant { elapsed: Int, reading: Tick }
+
 // The old module orders two ticks by their signed difference, which only works if they're less than
 // half a lap of the counter apart.
 pub const max_span = (1 << 31) - 1
