@@ -2,6 +2,7 @@
 
 import ./buckets { ticks_until }
 import ./legacy { Counter, Legacy, TimerList }
+import ./meter { Meter, Tallies }
 import ./progress { Progress }
 import ./script { Command, Line, Operation, Script, have_timers_below }
 import ./ticks { Firing, Instant, PendingTimer, Span, Tick, TimerId }
@@ -21,7 +22,14 @@ pub type Verdict =
   | pending_differ(PendingMismatch)
 
 // The counts stop at the mismatch, if there is one.
-pub data Outcome { ticks: Int, firings: Int, list_steps: Int, wheel_steps: Int, verdict: Verdict }
+pub data Outcome {
+  ticks: Int,
+  firings: Int,
+  list_steps: Int,
+  wheel_steps: Int,
+  verdict: Verdict,
+  tallies: Tallies? = none,  // Only if the ticks were measured, and the two sides agree.
+}
 
 // One move of the counter, which covers the `span` ticks up to and including `end`.
 type Move { end: Tick, span: Span }
@@ -33,14 +41,20 @@ type Pair {
   attached: List<List<Operation>>,  // What each timer's firing does.
   now: Instant,
   firings: Int = 0,
+  meter: Meter? = none,  // Measuring takes extra calls into C, so it's only done on request.
 }
   claim @attached.size == @wheel.timer_count()
   claim every operations in @attached {
     every operation in operations { operation.timer() < @attached.size }
   }
 
-// Calls `on_firing` with each firing that the two agree on.
-pub fn run<E>(script: Script, on_firing: fn(Instant, TimerId) fails E) -> Outcome {
+// Calls `on_firing` with each firing that the two agree on. If `max_worst` isn't 0, it finds that
+// many of each side's worst ticks.
+pub fn run<E>(
+  script: Script,
+  max_worst: Size = 0,
+  on_firing: fn(Instant, TimerId) fails E,
+) -> Outcome {
   proved require have_timers_below(script.lines, script.names.size)
 
   claim if succeeds {
@@ -66,6 +80,7 @@ pub fn run<E>(script: Script, on_firing: fn(Instant, TimerId) fails E) -> Outcom
   claim never uses Wheel.next_firing except [Pair.advance]
 
   var pair = Pair.new(script.first_reading, script.names.size)
+  if max_worst > 0 { pair.meter = Meter.new(pair.now, max_worst) }
   outcome = pair.run(script.lines, on_firing)
 
   // Damage to C's memory may only show when it's freed, which has to be before any verdict.
@@ -150,7 +165,7 @@ fn Pair.run<E>(edit self, lines: [Line], on_firing: fn(Instant, TimerId) fails E
     @obey(line.command, on_firing) catch Difference(difference) {
       return @outcome(:firings_differ(Mismatch {
         line_number: line.number,
-        at: @instant_of(difference.tick),
+        at: @now.back_to(difference.tick),
         list: difference.list,
         wheel: difference.wheel,
       }))
@@ -190,7 +205,10 @@ fn Pair.obey<E>(edit self, command: Command, on_firing: fn(Instant, TimerId) fai
   }
 
   match command {
-    :perform(operation) => perform(operation, edit @list, edit @wheel)
+    :perform(operation) => {
+      perform(operation, edit @list, edit @wheel)
+      if edit @meter is some(meter) { meter.charge(@now, @list.steps(), @wheel.steps) }
+    }
     :attach(timer, operation) => @attached[timer].push(operation)
     :tick(count) => for done in 0..count {
       invariant agreed never failed and ticks_moved(Legacy.advance.calls) == done
@@ -321,10 +339,23 @@ fn Pair.advance<E>(edit self, span: Span, on_firing: fn(Instant, TimerId) fails 
     spec before = @wheel
     firing = agreed(@list.next_firing(), @wheel.next_firing(move.end), move) else break
     @firings += 1
-    on_firing(@instant_of(firing.tick), firing.timer)
+    on_firing(@now.back_to(firing.tick), firing.timer)
     perform_all(@attached[firing.timer], edit @list, edit @wheel)
     proof wheel.fewer_firings_are_left(before, @wheel, firing.timer, move.end)
+    @measure_answer(firing)
   }
+
+  @measure_answer(none)
+}
+
+// Charges the steps that went into the two sides' latest answer. The wheel's cascades on the way
+// have ticks of their own. The rest belong to the firing's tick, or else to the move's last.
+fn Pair.measure_answer(edit self, answer: Firing?) {
+  edit meter = @meter else return
+  meter.charge_cascades(@wheel.cascades, @now)
+
+  at = if answer is some(firing) { @now.back_to(firing.tick) } else { @now }
+  meter.charge(at, @list.steps(), @wheel.steps, firings: Int(answer is not none))
 }
 
 // Returns the answer that both sides gave, or fails with the earliest tick on which they differ.
@@ -395,11 +426,6 @@ fn compare_pending(list: [PendingTimer], wheel: [PendingTimer], at: Instant) -> 
   :agree(wheel.size)
 }
 
-// The tick has to be one of the latest move's.
-fn Pair.instant_of(self, tick: Tick) -> Instant {
-  Instant { elapsed: @now.elapsed - Int(@now.reading -% tick), reading: tick }
-}
-
 fn Pair.outcome(self, verdict: Verdict) -> Outcome {
   Outcome {
     ticks: if verdict is :firings_differ(mismatch) { mismatch.at.elapsed } else { @now.elapsed },
@@ -407,5 +433,6 @@ fn Pair.outcome(self, verdict: Verdict) -> Outcome {
     list_steps: @list.steps(),
     wheel_steps: @wheel.steps,
     verdict,
+    tallies: if verdict is :agree(_) { @meter?.tallies() } else { none },
   }
 }

@@ -1,4 +1,4 @@
-// understudy [--trace] [SCRIPT]
+// understudy [--trace] [--worst N] [SCRIPT]
 //
 // Exits with 0 if the list and the wheel agree, 1 at a mismatch, 2 if the command line or the
 // script is wrong or can't be read, and 3 if output was lost. A crash in the C module, or a wrong
@@ -15,13 +15,18 @@ import ./report
 import ./script { Script }
 import ./unstarted
 
+type WorstCount = Int where 1 <= it <= 1000
+
 // Runs a script of timers on the old sorted list and on the timing wheel, and compares them.
 data Options {
   file: cli.FileOrDash?,  // read from standard input if there's none
   trace: Bool,            // print each firing
+  worst: WorstCount?,     // show each side's N costliest ticks
 }
 
-Options is cli.Cli { file as "SCRIPT", trace as "-t --trace" }
+Options is cli.Cli {
+  file as "SCRIPT", trace as "-t --trace", worst as "--worst N"
+}
 
 type Failure { exit_code: u8, message: Text }
 
@@ -57,11 +62,12 @@ fn run(options: Options) -> Bool {
 
   var do_agree = false
   io.with_stdout(print => {
-    outcome = compare.run(parsed, (at, timer) => {
+    outcome = compare.run(parsed, max_worst: options.worst else 0, (at, timer) => {
       if options.trace { print(report.firing_line(at, parsed.names[timer])) }
     })
 
     print(report.summary(outcome, parsed.names))
+    if outcome.tallies is some(tallies) { print(report.worst_ticks(tallies)) }
     do_agree = outcome.verdict is :agree(_)
   }) catch e {
     fail Failure { exit_code: 3, message: "the output is incomplete: {e}" }

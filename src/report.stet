@@ -1,6 +1,8 @@
 // Puts a comparison's results into words.
 
 import ./compare { Mismatch, Outcome, PendingMismatch }
+import ./ledger { TickCost }
+import ./meter { Tallies }
 import ./progress { Place }
 import ./ticks { Firing, Instant, PendingTimer, TimerId }
 
@@ -18,6 +20,15 @@ pub fn summary(outcome: Outcome, names: [Text]) -> Text {
   "{verdict}\n{work_line(outcome.list_steps, outcome.wheel_steps)}\n"
 }
 
+pub fn worst_ticks(tallies: Tallies) -> Text {
+  list = tallies.list.worst.map(tick => cost_text(tick))
+  wheel = tallies.wheel.worst.map(tick => {
+    "{cost_text(tick)}, {tick.cascaded.with_noun("timer", "timers")} cascaded"
+  })
+
+  "The list's worst ticks:\n{indented(list)}The wheel's worst ticks:\n{indented(wheel)}"
+}
+
 pub fn place_text(place: Place) -> Text {
   match place {
     :before_first_line => "before the first line"
@@ -27,6 +38,15 @@ pub fn place_text(place: Place) -> Text {
 }
 
 fn when(at: Instant) -> Text { "tick {at.elapsed} (counter {at.reading})" }
+
+fn cost_text(tick: TickCost) -> Text {
+  steps = tick.steps.with_noun("step", "steps")
+  "{when(tick.at)}: {steps}, {tick.firings.with_noun("firing", "firings")}"
+}
+
+fn indented(lines: [Text]) -> Text {
+  if lines.is_empty() { "  none\n" } else { lines.map(line => "  {line}\n").join("") }
+}
 
 fn agreement_lines(firings: Str, elapsed: Int, pending_count: Size) -> Text {
   fired = "The list and the wheel agree on {firings} in {elapsed.with_noun("tick", "ticks")}."

@@ -6,6 +6,11 @@ pub type Tick = u32
 // A tick, as the number since the script began and as the counter showed it.
 pub data Instant { elapsed: Int, reading: Tick }
 
+// The latest instant, up to this one, at which the counter showed the reading.
+pub fn Instant.back_to(self, reading: Tick) -> Instant {
+  Instant { elapsed: @elapsed - Int(@reading -% reading), reading }
+}
+
 // The old module orders two ticks by their signed difference, which only works if they're less than
 // half a lap of the counter apart.
 pub const max_span = (1 << 31) - 1

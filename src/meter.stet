@@ -1,0 +1,29 @@
+// Measures the ticks of a run. It's only told the two sides' counts, so it can't change either.
+
+import ./ledger { Ledger, Tally, Work }
+import ./ticks { Instant }
+import ./wheel { Cascade }
+
+pub type Meter { list: Ledger, wheel: Ledger }
+
+pub data Tallies { list: Tally, wheel: Tally }
+
+pub fn Meter.new(start: Instant, max_worst: Size) -> Meter {
+  Meter { list: Ledger.new(start, max_worst), wheel: Ledger.new(start, max_worst) }
+}
+
+// Gives a tick all the steps that each side has taken since it was last charged.
+pub fn Meter.charge(edit self, at: Instant, list_steps: Int, wheel_steps: Int, firings: Int = 0) {
+  @list.charge(Work { at, total_steps: list_steps, firings })
+  @wheel.charge(Work { at, total_steps: wheel_steps, firings })
+}
+
+// The cascades have to be in the move that ended at `now`.
+pub fn Meter.charge_cascades(edit self, cascades: [Cascade], now: Instant) {
+  for cascade in cascades {
+    at = now.back_to(cascade.tick)
+    @wheel.charge(Work { at, total_steps: cascade.total_steps, cascaded: cascade.timers })
+  }
+}
+
+pub fn Meter.tallies(self) -> Tallies { Tallies { list: @list.tally(), wheel: @wheel.tally() } }
