@@ -80,7 +80,7 @@ pub fn run<E>(
   claim never uses Wheel.next_firing except [Pair.advance]
 
   var pair = Pair.new(script.first_reading, script.names.size)
-  if max_worst > 0 { pair.meter = Meter.new(pair.now, max_worst) }
+  if max_worst > 0 or script.has_budget_line() { pair.meter = Meter.new(pair.now, max_worst) }
   outcome = pair.run(script.lines, on_firing)
 
   // Damage to C's memory may only show when it's freed, which has to be before any verdict.
@@ -162,6 +162,7 @@ fn Pair.run<E>(edit self, lines: [Line], on_firing: fn(Instant, TimerId) fails E
     invariant @now.elapsed == old @now.elapsed + lines[..done].sum(each => each.command.ticks())
 
     Progress.reach(:during_line(line.number))
+    if edit @meter is some(meter) { meter.line_number = line.number }
     @obey(line.command, on_firing) catch Difference(difference) {
       return @outcome(:firings_differ(Mismatch {
         line_number: line.number,
@@ -210,6 +211,7 @@ fn Pair.obey<E>(edit self, command: Command, on_firing: fn(Instant, TimerId) fai
       if edit @meter is some(meter) { meter.charge(@now, @list.steps(), @wheel.steps) }
     }
     :attach(timer, operation) => @attached[timer].push(operation)
+    :budget(budget) => if edit @meter is some(meter) { meter.budget = budget }
     :tick(count) => for done in 0..count {
       invariant agreed never failed and ticks_moved(Legacy.advance.calls) == done
 

@@ -95,6 +95,7 @@ fn model_trace(lines: [Line]) -> List<(Int, TimerId)> {
     match line.command {
       :perform(operation) => model_perform(edit pending, operation, now)
       :attach(timer, operation) => attached.push((timer, operation))
+      :budget(_) => {}
       :tick(count) | :jump(count) => for _ in 0..count {
         now += 1
         while pending.find_where(entry => entry.due == now) is some(at) {

@@ -1,14 +1,15 @@
 // understudy [--trace] [--worst N] [SCRIPT]
 //
 // Exits with 0 if the list and the wheel agree, 1 at a mismatch, 2 if the command line or the
-// script is wrong or can't be read, and 3 if output was lost. A crash in the C module, or a wrong
-// reading from its counter, exits with 101 and names its place in the script.
+// script is wrong or can't be read, 3 if output was lost, and 4 if they agree but the wheel went
+// over budget. A crash in the C module, or a wrong reading from its counter, exits with 101 and
+// names its place in the script.
 import cli
 import io
 import runtime
 import system
 import tasks
-import ./compare
+import ./compare { Outcome }
 import ./legacy
 import ./progress { Progress }
 import ./report
@@ -51,33 +52,46 @@ fn warn_of_unstarted(parsed: Script) {
   }
 }
 
-// Returns whether the list and the wheel agreed.
-fn run(options: Options) -> Bool {
+fn exit_code_for(outcome: Outcome) -> u8 {
+  if outcome.verdict is not :agree(_) { return 1 }
+  if outcome.tallies is some(tallies) and tallies.wheel.over_count > 0 { 4 } else { 0 }
+}
+
+// Returns the exit code.
+fn run(options: Options) -> u8 {
   claim if succeeds {
-    result == (compare.agreed never failed and compare.compare_pending returned :agree(_))
+    if compare.agreed never failed and compare.compare_pending returned :agree(_) {
+      result == 0 or result == 4
+    } else {
+      result == 1
+    }
   }
 
   parsed = read_script(options.file)
   warn_of_unstarted(parsed)
 
-  var do_agree = false
+  var exit_code: u8 = 1
   io.with_stdout(print => {
     outcome = compare.run(parsed, max_worst: options.worst else 0, (at, timer) => {
       if options.trace { print(report.firing_line(at, parsed.names[timer])) }
     })
 
     print(report.summary(outcome, parsed.names))
-    if outcome.tallies is some(tallies) { print(report.worst_ticks(tallies)) }
-    do_agree = outcome.verdict is :agree(_)
+    if outcome.tallies is some(tallies) {
+      if options.worst is not none { print(report.worst_ticks(tallies)) }
+      if parsed.has_budget_line() { print(report.over_budget(tallies)) }
+    }
+
+    exit_code = exit_code_for(outcome)
   }) catch e {
     fail Failure { exit_code: 3, message: "the output is incomplete: {e}" }
   }
 
-  do_agree
+  exit_code
 }
 
 // A panic ends only the run, so that it can be reported.
-fn run_isolated(options: Options) -> Bool {
+fn run_isolated(options: Options) -> u8 {
   tasks.isolated(() => run(options)) catch tasks.StopReport(stop) { fail failure_of(stop) }
 }
 
@@ -92,9 +106,7 @@ fn failure_of(stop: tasks.StopReport) -> Failure {
 
 fn main() -> u8 {
   options = cli.read<Options>("understudy") catch e { return cli.report(e) }
-  do_agree = run_isolated(options) catch failure {
+  run_isolated(options) catch failure {
     return io.report(failure.exit_code, "understudy: {system.unquoted_line(failure.message)}")
   }
-
-  if do_agree { 0 } else { 1 }
 }

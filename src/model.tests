@@ -25,6 +25,7 @@ pub fn Model.obey(edit self, command: Command) {
   match command {
     :perform(operation) => @perform(operation)
     :attach(timer, operation) => @attached.push((timer, operation))
+    :budget(_) => {}
     :tick(count) | :jump(count) => {
       end = @now + count
       while @fire_next(end) {}
@@ -154,6 +155,8 @@ pub fn script_text(first_reading: Tick, commands: [Command]) -> Text {
     :attach(timer, operation) => "on {timer} {operation_text(operation)}"
     :tick(count) => "tick {count}"
     :jump(count) => "jump {count}"
+    :budget(some(steps)) => "budget {steps}"
+    :budget(none) => "budget none"
   })
 
   "counter {first_reading}\n{lines.join("\n")}"

@@ -29,6 +29,16 @@ pub fn worst_ticks(tallies: Tallies) -> Text {
   "The list's worst ticks:\n{indented(list)}The wheel's worst ticks:\n{indented(wheel)}"
 }
 
+pub fn over_budget(tallies: Tallies) -> Text {
+  list = tallies.list.over_count.with_commas()
+  counts = "Ticks over budget: list {list}, wheel {tallies.wheel.over_count.with_commas()}.\n"
+  first = tallies.wheel.first_over else return counts
+  budget = first.budget else panic("a tick that's over budget has one")
+  place = "{when(first.at)}, during line {first.line_number}"
+  excess = "{first.steps.with_noun("step", "steps")} against {budget.with_commas()}"
+  "{counts}The wheel was first over at {place}: {excess}.\n"
+}
+
 pub fn place_text(place: Place) -> Text {
   match place {
     :before_first_line => "before the first line"

@@ -1,3 +1,6 @@
+import ./meter { Meter }
+import ./wheel { Cascade }
+
 test work_line {
   0, 0         => "Steps of work: list 0, wheel 0, saved none."
   3, 9         => "Steps of work: list 3, wheel 9, saved none."
@@ -48,5 +51,23 @@ test "a mismatch in what's pending says what each side has, and both clocks" {
     The first mismatch is in the timers left pending at tick 9000000000 (counter 40):
       the list has a timer that isn't in the script, due at counter 7777
       the wheel has a, due at counter 777, with period 3000
+    """
+}
+
+test "large counts and budgets have commas, but ticks and lines don't" {
+  at = Instant { elapsed: 4096, reading: 5000 }
+  var meter = Meter.new(Instant { elapsed: 0, reading: 904 }, 1)
+  meter.budget = 1000
+  meter.line_number = 8002
+  meter.charge_cascades([Cascade { tick: 5000, timers: 3000, total_steps: 6001 }], at)
+  meter.charge(at, 1, 8001, firings: 1000)
+  expect worst_ticks(meter.tallies()) + over_budget(meter.tallies()) == """
+    The list's worst ticks:
+      tick 4096 (counter 5000): 1 step, 1,000 firings
+    The wheel's worst ticks:
+      tick 4096 (counter 5000): 8,001 steps, 1,000 firings, 3,000 timers cascaded
+    Ticks over budget: list 0, wheel 1.
+    The wheel was first over at tick 4096 (counter 5000), during line 8002: 8,001 steps against 1,000.
+
     """
 }

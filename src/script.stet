@@ -14,11 +14,15 @@ pub fn Operation.timer(self) -> TimerId {
 
 pub type TickCount = Int where it >= 0
 
+// The most steps that one tick may take.
+pub type Budget = Int where 1 <= it <= 2_147_483_647
+
 pub type Command =
   | perform(Operation)
   | attach(TimerId, Operation)
   | tick(TickCount)
   | jump(TickCount)
+  | budget(Budget?)
 
 pub spec fn Command.ticks(self) -> Int {
   if self is :tick(count) | :jump(count) { count } else { 0 }
@@ -28,7 +32,7 @@ pub spec fn Command.has_timers_below(self, count: Int) -> Bool {
   match self {
     :perform(operation) => operation.timer() < count
     :attach(timer, operation) => timer < count and operation.timer() < count
-    :tick(_) | :jump(_) => true
+    :tick(_) | :jump(_) | :budget(_) => true
   }
 }
 
@@ -41,8 +45,10 @@ pub spec fn have_timers_below(lines: [Line], count: Int) -> Bool {
 // A timer's id is its position in `names`.
 pub data Script { first_reading: Tick, names: List<Text>, lines: List<Line> }
 
+pub fn Script.has_budget_line(self) -> Bool { @lines.any(line => line.command is :budget(_)) }
+
 pub table Problem | message: Str {
-  unknown_command | "expected counter, start, repeat, cancel, on, tick or jump"
+  unknown_command | "expected counter, start, repeat, cancel, on, tick, jump or budget"
   bad_counter     | "expected counter READING, from 0 to 4294967295"
   late_counter    | "counter has to be the first command"
   bad_start       | "expected start NAME DELAY, with a delay from 1 to 2147483647"
@@ -51,6 +57,7 @@ pub table Problem | message: Str {
   bad_on          | "expected on NAME, and then a start, a repeat or a cancel"
   bad_tick        | "expected tick, or tick COUNT"
   bad_jump        | "expected jump COUNT"
+  bad_budget      | "expected budget STEPS, from 1 to 2147483647, or budget none"
   bad_name        | "a name can't have a control character, an invisible one or a special space"
   bad_line_ending | "a line has to end with LF or CR LF"
   too_long        | "the script runs for more than 9223372036854775807 ticks"
@@ -120,6 +127,9 @@ fn Parser.command(edit self, words: [Str]) -> Command {
     ["tick", ..] => fail Problem.bad_tick
     ["jump", digits] => :jump(@tick_count(digits, :bad_jump))
     ["jump", ..] => fail Problem.bad_jump
+    ["budget", "none"] => :budget(none)
+    ["budget", digits] if parse_budget(digits) is some(steps) => :budget(steps)
+    ["budget", ..] => fail Problem.bad_budget
     ["on", name, ..] => :attach(@id(name), @operation(words[2..], :bad_on))
     ["on"] => fail Problem.bad_on
     else => :perform(@operation(words, :unknown_command))
@@ -161,3 +171,5 @@ fn Parser.tick_count(edit self, digits: Str, if_malformed: Problem) -> TickCount
 fn parse_reading(digits: Str) -> Tick? { u32.of(try digits.to_u64()) }
 
 fn parse_span(digits: Str) -> Span? { Span.of(try digits.to_u64()) }
+
+fn parse_budget(digits: Str) -> Budget? { Budget.of(try digits.to_u64()) }

@@ -10,6 +10,8 @@ test "every command is read, past comments and blank lines" {
     tick
     tick 0
     jump 5000000000
+    budget 2147483647
+    budget none
     """)
   expect script.first_reading == 0xffff_ffff
   expect script.names == ["b", "a", "c"]
@@ -21,6 +23,8 @@ test "every command is read, past comments and blank lines" {
     Line { number: 8, command: :tick(1) },
     Line { number: 9, command: :tick(0) },
     Line { number: 10, command: :jump(5_000_000_000) },
+    Line { number: 11, command: :budget(2147483647) },
+    Line { number: 12, command: :budget(none) },
   ]
 }
 
@@ -54,6 +58,16 @@ test problem_in {
   "tick 1 2"                 => :bad_tick
   "jump"                     => :bad_jump
   "jump far"                 => :bad_jump
+  "budget"                   => :bad_budget
+  "budget 0"                 => :bad_budget
+  "budget +1"                => :bad_budget
+  "budget 1,000"             => :bad_budget
+  "budget 2147483648"        => :bad_budget
+  "budget 1 2"               => :bad_budget
+  "budget none 2"            => :bad_budget
+  "on a budget 1"            => :bad_on
+  "budget none\ncounter 1"   => :late_counter
+  "on budget start none 1"   => none
   "cancel a\u{1b}[2J"        => :bad_name
   "# a\rtick"                => :bad_line_ending
   "jump 9223372036854775807" => none

@@ -31,6 +31,6 @@ fn named_by(command: Command) -> List<TimerId> {
   match command {
     :perform(operation) => [operation.timer()]
     :attach(timer, operation) => [timer, operation.timer()]
-    :tick(_) | :jump(_) => []
+    :tick(_) | :jump(_) | :budget(_) => []
   }
 }
