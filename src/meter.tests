@@ -1,0 +1,171 @@
+// Compares measured runs, on the real C code, with a plain model of what each tick costs.
+import random
+import ./compare
+import ./model { Model, Pending }
+import ./script { Command, Line, Operation, Script }
+import ./ticks { Tick, TimerId, max_span }
+
+// Something that one side did.
+data Entry { tick: Int, line_number: Int, steps: Int, firings: Int = 0, cascaded: Int = 0 }
+
+// It has no buckets and no running totals, and its time never wraps.
+data Costs {
+  first_reading: Int,
+  now: Int = 0,
+  line_number: Int = 0,
+  pending: List<Pending> = [],  // In the order they were set.
+  attached: List<(TimerId, Operation)> = [],
+  list: List<Entry> = [],
+  wheel: List<Entry> = [],
+}
+
+fn costs_of(parsed: Script) -> Costs {
+  var costs = Costs { first_reading: parsed.first_reading }
+  for line in parsed.lines {
+    costs.line_number = line.number
+    match line.command {
+      :perform(operation) => costs.perform(operation)
+      :attach(timer, operation) => costs.attached.push((timer, operation))
+      :budget(_) => {}
+      :tick(count) => for _ in 0..count { costs.move_by(1) }
+      :jump(count) => for done in 0..count by max_span {
+        costs.move_by(min(count - done, max_span))
+      }
+    }
+  }
+
+  costs
+}
+
+fn Costs.spend(edit self, list: Int, wheel: Int, firings: Int = 0, cascaded: Int = 0) {
+  entry = Entry { tick: @now, line_number: @line_number, steps: list, firings }
+  @list.push(entry)
+  @wheel.push(Entry { ..entry, steps: wheel, cascaded })
+}
+
+fn Costs.perform(edit self, operation: Operation) {
+  if @pending.find_where(entry => entry.timer == operation.timer()) is some(at) {
+    _ = @pending.remove(at)
+    @spend(1, 1)
+  }
+
+  (:start(timer, delay) | :repeat(timer, delay)) = operation else return
+  due = @now + delay
+  comparisons = min(@pending.count(entry => entry.due <= due) + 1, @pending.size)
+  @spend(comparisons + 1, 1)
+  period: Int? = if operation is :repeat(_, _) { Int(delay) } else { none }
+  @pending.push(Pending { timer, due, period })
+}
+
+// When a deadline is next cascaded: at the start of its lap, or else of its largest block of ticks
+// that the clock has yet to enter.
+fn Costs.next_cascade(self, due: Int) -> Int? {
+  for bits in [32, 30, 24, 18, 12, 6] {
+    opening = due - (@first_reading + due) % (1 << bits)
+    if opening > @now { return opening }
+  }
+
+  none
+}
+
+fn Costs.move_by(edit self, span: Int) {
+  end = @now + span
+  while @pending.map(p => @next_cascade(p.due) else p.due).min() is some(next) and next <= end {
+    cascaded = @pending.count(p => @next_cascade(p.due) == next)
+    @now = next
+    if cascaded > 0 { @spend(0, 1 + 2 * cascaded, cascaded: cascaded) } else { @fire() }
+  }
+
+  @now = end
+  if not @pending.is_empty() { @spend(1, 1) }
+}
+
+fn Costs.fire(edit self) {
+  due = @pending.first_where(entry => entry.due == @now) else panic("a timer is due")
+  @spend(1, 1, firings: 1)
+  @perform(:cancel(due.timer))
+  if due.period is some(period) { @perform(:repeat(due.timer, u32(period))) }
+  for (_, operation) in @attached.filter(((timer, _)) => timer == due.timer) { @perform(operation) }
+}
+
+fn budget_on_reaching(tick: Int, lines: [Line]) -> Budget? {
+  var now = 0, budget: Budget? = none
+  for line in lines {
+    if now >= tick { break }
+    if line.command is :budget(steps) { budget = steps }
+    if line.command is :tick(count) | :jump(count) { now += count }
+  }
+
+  budget
+}
+
+// Takes all of one tick's entries.
+fn line_that_went_over(entries: [Entry], lines: [Line]) -> Int? {
+  budget = try budget_on_reaching(entries[0].tick, lines)
+  for at, entry in entries {
+    if entries[..at + 1].sum(done => done.steps) > budget { return entry.line_number }
+  }
+
+  none
+}
+
+fn check_tally(tally: Tally, entries: [Entry], parsed: Script, max_worst: Size) {
+  var busy = List<(Instant, Int, Int, Int)>(), over = List<(Instant, Int, Int, Budget?)>()
+  for tick, group in entries.group_by(entry => entry.tick) {
+    at = Instant { elapsed: tick, reading: u32.wrap(parsed.first_reading + tick) }
+    steps = group.sum(entry => entry.steps)
+    if steps > 0 {
+      busy.push((at, steps, group.sum(entry => entry.firings), group.sum(entry => entry.cascaded)))
+    }
+
+    if line_that_went_over(group, parsed.lines) is some(line_number) {
+      over.push((at, steps, line_number, budget_on_reaching(tick, parsed.lines)))
+    }
+  }
+
+  expect tally.worst.map(tick => (tick.at, tick.steps, tick.firings, tick.cascaded))
+    == busy.sorted_by(((at, steps, _, _)) => (-steps, at.elapsed)).first_items(max_worst)
+  expect tally.over_count == over.size
+  expect tally.first_over.map(tick => (tick.at, tick.steps, tick.line_number, tick.budget))
+    == over.first()
+}
+
+// Its budgets are near what a tick takes, so that some are met exactly.
+fn any_script(first_reading: Tick, edit rng: random.Rng) -> Script {
+  var commands = List<Command>()
+  for command in Model {}.any_commands(edit rng, 50) {
+    if rng.chance(0.2) { commands.push(:budget(Budget.of(rng.below(10)))) }
+    commands.push(command)
+  }
+
+  script.parse(model.script_text(first_reading, commands))
+}
+
+test "the worst ticks and those over budget are the model's" (first_reading: Tick, seed: u32) {
+  var rng = random.new(seed)
+  parsed = any_script(first_reading, edit rng)
+  max_worst = 1 << rng.below(11)
+  tallies = compare.run(parsed, max_worst, (_, _) => {}).tallies else panic("they should agree")
+
+  costs = costs_of(parsed)
+  check_tally(tallies.list, costs.list, parsed, max_worst)
+  check_tally(tallies.wheel, costs.wheel, parsed, max_worst)
+}
+
+test "measuring changes nothing, and the ticks add up to the totals" (
+  first_reading: Tick,
+  seed: u32,
+) {
+  var rng = random.new(seed)
+  parsed = any_script(first_reading, edit rng)
+  bare = Script { ..parsed, lines: parsed.lines.filter(line => line.command is not :budget(_)) }
+
+  var fired = List<(Instant, TimerId)>(), fired_when_bare = List<(Instant, TimerId)>()
+  measured = compare.run(parsed, max_worst: 1_000_000, (at, timer) => fired.push((at, timer)))
+  unmeasured = compare.run(bare, (at, timer) => fired_when_bare.push((at, timer)))
+  expect fired == fired_when_bare and unmeasured == compare.Outcome { ..measured, tallies: none }
+
+  tallies = measured.tallies else panic("they should agree")
+  expect tallies.list.worst.sum(tick => tick.steps) == unmeasured.list_steps
+  expect tallies.wheel.worst.sum(tick => tick.steps) == unmeasured.wheel_steps
+}
