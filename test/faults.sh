@@ -44,11 +44,12 @@ insert_after src/wheel.stet 'due = @serving +% delay' <<'END'
 END
 stet build --dev -o faulty
 
-# Runs a script whose lines are separated by semicolons, and checks its exit code.
+# Runs a script whose lines are separated by semicolons, and checks its exit code. An option may
+# follow the script.
 run() {
   script=$2
   code=0
-  echo "$script" | tr ';' '\n' | ./faulty --trace > out 2> err || code=$?
+  echo "$script" | tr ';' '\n' | ./faulty --trace ${3:-} > out 2> err || code=$?
   [ "$code" = "$1" ] || { echo "$script: expected exit code $1, but got $code"; cat err; exit 1; }
 }
 
@@ -98,6 +99,24 @@ expect_failure 'start a 701; jump 711; tick' 'during line 2' ''
 # A trace that's longer than any buffer is still whole.
 run 101 'repeat b 1; jump 20000; start a 704'
 [ "$(wc -l < out)" -eq 20000 ]
+
+# Takes an exit code, and a script's last lines. Before those, the wheel goes over budget. The run
+# has to end just as it does when nothing is measured.
+expect_no_measures() {
+  run "$1" "# No budget; start c 1; tick; $2"
+  mv out unmeasured
+  run "$1" "budget 1; start c 1; tick; $2" --worst=3
+  diff unmeasured out
+}
+
+run 4 'budget 1; start c 1; tick'
+expect_no_measures 1 'start a 701; jump 800'
+expect_no_measures 1 'start a 777; tick 10'
+expect_no_measures 101 'start a 704'
+expect_no_measures 101 'start a 705'
+expect_no_measures 101 'start a 708'
+expect_no_measures 101 'jump 710'
+expect_no_measures 101 'tick; jump 709'  # The counter is freed at 711.
 
 # The C module isn't blamed for the wheel's fault.
 run 101 'start a 712'

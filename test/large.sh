@@ -34,3 +34,16 @@ awk 'BEGIN {
   for (i = 200000; i > 0; i--) print "repeat " i, i * 10000
 }' | "$PROGRAM" > out
 grep -qx 'They also agree on 200,000 pending timers\.' out
+
+# A server opens 4,000 connections, one a tick. The wheel saves work, but has the worse tick.
+code=0
+awk 'BEGIN {
+  print "budget 5000"
+  for (i = 0; i < 4000; i++) print "repeat " i " 30000\ntick"
+  print "tick 100000"
+}' | "$PROGRAM" --worst 1000 > out || code=$?
+[ "$code" = 4 ]
+grep -q '(99\.6%)\.$' out
+grep -A1 "^The list's worst" out | grep -q ': 4,003 steps,'
+grep -A1 "^The wheel's worst" out | grep -q ': 7,781 steps,'
+[ "$(grep -c '^  tick' out)" -eq 2000 ]

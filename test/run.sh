@@ -38,6 +38,10 @@ if [ -w /dev/full ]; then
   expect_exit 3 sh -c '"$PROGRAM" handshake.timers > /dev/full'
   expect_text err 'the output is incomplete'
 
+  printf 'budget 1\nstart a 1\ntick\n' > over
+  expect_exit 4 "$PROGRAM" over
+  expect_exit 3 sh -c '"$PROGRAM" over > /dev/full'
+
   # A warning that can't be written changes neither the output nor the exit code.
   echo 'cancel idel' > misspelled
   expect_exit 0 sh -c '"$PROGRAM" misspelled 2> /dev/full'
