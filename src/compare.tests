@@ -355,7 +355,8 @@ test "a slip after the last move shows in the timers left pending" (
     :wheel => expected_ending(first_reading, sound, with_slip(sound, slip))
   })
 
-  expect pair.run([], (_, _) => panic("comparing fires nothing")) == expected
+  outcome = pair.run([], (_, _) => panic("comparing fires nothing"))
+  expect model.without_tallies(outcome) == model.without_tallies(expected)
 }
 
 test "a fault of the wheel's is found in the second move of a jump" {

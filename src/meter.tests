@@ -163,7 +163,8 @@ test "measuring changes nothing, and the ticks add up to the totals" (
   var fired = List<(Instant, TimerId)>(), fired_when_bare = List<(Instant, TimerId)>()
   measured = compare.run(parsed, max_worst: 1_000_000, (at, timer) => fired.push((at, timer)))
   unmeasured = compare.run(bare, (at, timer) => fired_when_bare.push((at, timer)))
-  expect fired == fired_when_bare and unmeasured == compare.Outcome { ..measured, tallies: none }
+  expect fired == fired_when_bare and unmeasured.tallies is none
+  expect model.without_tallies(measured) == model.without_tallies(unmeasured)
 
   tallies = measured.tallies else panic("they should agree")
   expect tallies.list.worst.sum(tick => tick.steps) == unmeasured.list_steps

@@ -1,6 +1,7 @@
 // A plain model of a whole run, and scripts of every scale to try it on. Its time never wraps, and
 // it passes straight from one deadline to the next, so a script can run for many laps.
 import random
+import ./compare { Outcome, Verdict }
 import ./script { Command, Operation }
 import ./ticks { PendingTimer, Span, Tick, TimerId, max_span }
 
@@ -72,6 +73,11 @@ pub fn Model.left_pending(self, first_reading: Tick) -> List<PendingTimer> {
     due: u32.wrap(first_reading + entry.due),
     period: entry.period.map(period => u32(period)),
   })
+}
+
+// A Tally has no `==`, since only proofs keep its ticks.
+pub fn without_tallies(outcome: Outcome) -> (Int, Int, Int, Int, Verdict) {
+  (outcome.ticks, outcome.firings, outcome.list_steps, outcome.wheel_steps, outcome.verdict)
 }
 
 pub const timer_count = 12
