@@ -1,6 +1,7 @@
 // Runs a script on the old list and the wheel side by side, until they first disagree.
 
 import ./buckets { ticks_until }
+import ./ledger { Ledger }
 import ./legacy { Counter, Legacy, TimerList }
 import ./meter { Meter, Tallies }
 import ./progress { Progress }
@@ -31,6 +32,19 @@ pub data Outcome {
   tallies: Tallies? = none,  // Only if the ticks were measured, and the two sides agree.
 }
 
+// Whether the ticks were measured, and the wheel's add up to its total.
+pub spec fn Outcome.is_measured(self) -> Bool {
+  @tallies is some(tallies) and tallies.wheel.total_steps() == @wheel_steps
+}
+
+// Whether none of the wheel's ticks that were measured is over its budget.
+pub spec fn Outcome.keeps_to_budget(self) -> Bool {
+  opaque
+  if @tallies is some(tallies) {
+    every tick in tallies.wheel.ticks { tick.keeps_to_budget() }
+  }
+}
+
 // One move of the counter, which covers the `span` ticks up to and including `end`.
 type Move { end: Tick, span: Span }
 
@@ -48,6 +62,15 @@ type Pair {
     every operation in operations { operation.timer() < @attached.size }
   }
 
+// Whether any meter has reached the present tick, and has all of the wheel's steps.
+spec fn Pair.is_charged(self) -> Bool {
+  if @meter is some(meter) {
+    meter.wheel.total_steps == @wheel.steps
+      and meter.wheel.latest.at.elapsed == @now.elapsed
+      and meter.list.latest.at.elapsed == @now.elapsed
+  }
+}
+
 // Calls `on_firing` with each firing that the two agree on. If `max_worst` isn't 0, it finds that
 // many of each side's worst ticks.
 pub fn run<E>(
@@ -61,9 +84,22 @@ pub fn run<E>(
     (result.verdict is not :firings_differ(_)) == (agreed never failed)
   }
 
+  claim if succeeds and agreed never failed {
+    (result.verdict is :agree(_)) == (compare_pending returned :agree(_))
+  }
+
   claim if succeeds {
     Pair.run.calls.size == 1
       and any Pair.run(_, lines, _) returned outcome { lines == script.lines and outcome == result }
+  }
+
+  claim if succeeds {
+    if result.verdict is :agree(_)
+        and (max_worst > 0 or any line in script.lines { line.command is :budget(_) }) {
+      result.is_measured()
+    } else {
+      result.tallies is none
+    }
   }
 
   // Timers are only set and canceled by the script's operations, and by their own firing.
@@ -145,8 +181,20 @@ fn Pair.run<E>(edit self, lines: [Line], on_firing: fn(Instant, TimerId) fails E
       and in_wheel == @wheel.pending()
   }
 
+  claim if succeeds and agreed never failed {
+    (result.verdict is :agree(_)) == (compare_pending returned :agree(_))
+  }
+
   // Only a line can set or fire a timer, or move the counter, so that comparison does none of them.
   claim never uses Pair.advance except [Pair.obey]
+
+  claim if succeeds and (old self).is_charged() {
+    if result.verdict is :agree(_) and old @meter is not none {
+      result.is_measured()
+    } else {
+      result.tallies is none
+    }
+  }
 
   // Each line is noted before it's obeyed, in case the C module fails.
   claim before Pair.obey(_, _, _) {
@@ -157,6 +205,9 @@ fn Pair.run<E>(edit self, lines: [Line], on_firing: fn(Instant, TimerId) fails E
 
   for done, line in lines {
     invariant Pair.obey.calls.size == done and agreed never failed
+
+    invariant (@meter is none) == (old @meter is none)
+    invariant if (old self).is_charged() { @is_charged() }
 
     // Time passes by just what the lines so far have asked for.
     invariant @now.elapsed == old @now.elapsed + lines[..done].sum(each => each.command.ticks())
@@ -195,6 +246,13 @@ fn Pair.obey<E>(edit self, command: Command, on_firing: fn(Instant, TimerId) fai
     } else {
       old @attached
     }
+
+  // No step is left for a later line's tick, and only a `budget` line changes the budget.
+  claim if succeeds and (old self).is_charged() { @is_charged() }
+  claim (@meter is none) == (old @meter is none)
+  claim if @meter is some(meter) {
+    meter.budget == if command is :budget(budget) { budget } else { (old @meter)?.budget }
+  }
 
   // It stops at the first difference, and passes that on.
   claim before Legacy.advance(_, _) { agreed never failed }
@@ -312,6 +370,11 @@ fn Pair.advance<E>(edit self, span: Span, on_firing: fn(Instant, TimerId) fails 
 
   claim before Legacy.next_firing(_) { perform_all.calls.size == agreed.calls.size }
 
+  // Each tick of the move is charged under the budget that was in force as it began.
+  claim before Ledger.charge(_, _, budget, _) { budget == (old @meter)?.budget }
+  claim (@meter is none) == (old @meter is none) and @meter?.budget == (old @meter)?.budget
+  claim if succeeds { @is_charged() }
+
   // No other operation is performed.
   claim never uses perform except [perform_all]
   claim before perform(_, _, _) { last agreed returned some(_) }
@@ -353,6 +416,9 @@ fn Pair.advance<E>(edit self, span: Span, on_firing: fn(Instant, TimerId) fails 
 // Charges the steps that went into the two sides' latest answer. The wheel's cascades on the way
 // have ticks of their own. The rest belong to the firing's tick, or else to the move's last.
 fn Pair.measure_answer(edit self, answer: Firing?) {
+  claim identical(@wheel, old @wheel) and @firings == old @firings and @now == old @now
+  claim never uses Legacy except [Legacy.steps]
+
   edit meter = @meter else return
   meter.charge_cascades(@wheel.cascades, @now)
 

@@ -53,6 +53,9 @@ fn warn_of_unstarted(parsed: Script) {
 }
 
 fn exit_code_for(outcome: Outcome) -> u8 {
+  claim result
+    == if outcome.verdict is not :agree(_) { 1 } else if outcome.keeps_to_budget() { 0 } else { 4 }
+
   if outcome.verdict is not :agree(_) { return 1 }
   if outcome.tallies is some(tallies) and tallies.wheel.over_count > 0 { 4 } else { 0 }
 }
@@ -65,6 +68,11 @@ fn run(options: Options) -> u8 {
     } else {
       result == 1
     }
+  }
+
+  // If they agree, the code is 0 just when every tick of the wheel's kept to its budget.
+  claim if succeeds and result != 1 {
+    any compare.run returned outcome { (result == 0) == outcome.keeps_to_budget() }
   }
 
   parsed = read_script(options.file)

@@ -6,8 +6,8 @@ import ./ticks { Instant }
 import ./wheel { Cascade }
 
 pub type Meter {
-  list: Ledger,
-  wheel: Ledger,
+  pub readonly list: Ledger,
+  pub readonly wheel: Ledger,
   pub budget: Budget? = none,  // For the ticks that the clock has yet to reach.
   pub line_number: Int = 0,    // Of the line that's being obeyed.
 }
