@@ -44,9 +44,10 @@ order they were set: each one's name, deadline and period. Here the list has los
     They agreed on 0 firings before that.
 
 The exit code is 0 if they agree, 1 at a mismatch, 2 if the script or the command line is wrong or
-can't be read, 3 if output was lost, and 101 if the C module crashes or its counter goes wrong.
-With 101, the firings traced so far are printed with no verdict, and standard error names the place,
-which may also be "before the first line" or "after the last line":
+can't be read, 3 if output was lost, 4 if they agree but the wheel went over budget, and 101 if the
+C module crashes or its counter goes wrong. With 101, the firings traced so far are printed with no
+verdict, and standard error names the place, which may also be "before the first line" or "after
+the last line":
 
     understudy: the C module failed during line 1
 
@@ -54,6 +55,46 @@ A list that hangs gets no time limit, so the command waits until you stop it.
 
 A tick takes a few microseconds, and so does each 2,147,483,647 ticks of a jump, so use `jump` for
 long stretches.
+
+## Worst ticks and budgets
+A server stalls on its worst tick, which a total hides. `--worst N` shows each side's N costliest
+ticks, for N up to 1,000. This server opens 4,000 connections, one a tick:
+
+    $ awk 'BEGIN { for (i = 0; i < 4000; i++) print "repeat c" i " 30000\ntick" }' > tmp/busy
+    $ echo 'tick 100000' >> tmp/busy
+    $ tmp/main --worst 2 tmp/busy
+    The list and the wheel agree on 12,000 firings in 104,000 ticks.
+    They also agree on 4,000 pending timers.
+    Steps of work: list 56,130,000, wheel 191,809, saved 55,938,191 (99.6%).
+    The list's worst ticks:
+      tick 30000 (counter 30000): 4,003 steps, 1 firing
+      tick 30001 (counter 30001): 4,003 steps, 1 firing
+    The wheel's worst ticks:
+      tick 90112 (counter 90112): 7,781 steps, 1 firing, 3,888 timers cascaded
+      tick 28672 (counter 28672): 5,538 steps, 0 firings, 2,768 timers cascaded
+
+The wheel's worst are cascades, where it spreads a coarse bucket's timers over finer ones. To check
+that no tick takes more than 5,000 steps, add a `budget` line, after any `counter`:
+
+    $ { echo 'budget 5000'; cat tmp/busy; } | tmp/main
+    ...
+    Ticks over budget: list 0, wheel 3.
+    The wheel was first over at tick 28672 (counter 28672), during line 8002: 5,538 steps against 5,000.
+    $ echo $?
+    4
+
+Going over doesn't stop the run, and only the wheel's ticks change the exit code. Exactly meeting
+the budget is fine. A whole tick is judged by the budget in force when the clock reached it, so
+tick 0 is never judged. Neither report is printed at a mismatch, or if the C module fails.
+
+| These steps | Belong to |
+|-|-|
+| A `start`, `repeat` or `cancel` line | The tick that the clock has reached |
+| A firing: finding it, setting it again and its attached operations | Its own tick, even within a jump |
+| A cascade, and the search that finds it | The tick on which its bucket opens, even within a jump |
+| A comparison or a search that finds nothing more to do | The last tick of that move of the counter |
+
+Measuring ticks can make a run take twice as long, since it keeps asking the C module for its steps.
 
 ## Scripts
 A script has one command on each line, and `#` starts a comment. A name is any one word.
@@ -67,6 +108,8 @@ A script has one command on each line, and `#` starts a comment. A name is any o
 | `on NAME OPERATION` | From here on, does a `start`, a `repeat` or a `cancel` each time NAME fires |
 | `tick [COUNT]` | Advances the clock one tick at a time, once or COUNT times |
 | `jump COUNT` | Advances the clock all at once |
+| `budget STEPS` | Sets the most steps that a tick may take, from 1 to 2,147,483,647, from the next tick on |
+| `budget none` | Lifts the budget, from the next tick on |
 
 A delay or a period is from 1 to 2,147,483,647 ticks. In an `on`, it counts from the tick of the
 firing, even in the middle of a jump.
@@ -105,6 +148,15 @@ Of a run, from the point where the script has been read:
   the two listings are the same, and else gives the first pair that differs. To compare them, it
   asks for no firing, performs no operation and doesn't move the counter.
 
+All of that holds whether or not ticks are measured. Of measuring them:
+- A run that agrees is measured if it's asked for worst ticks or has a `budget` line.
+- The wheel's ticks add up to its total, and no tick is counted twice.
+- A run that agrees and prints its report gives exit code 0 if none of those ticks took more steps
+  than its budget, and otherwise 4.
+- Among the ticks that were measured for a side, the worst are the costliest that took a step, with
+  ties earliest first. The count of those over budget is exact, and the first is the earliest.
+- Giving each step to the right tick, and each tick the right budget, is only tested.
+
 These proofs stop at the calls into C and at the printing, so they don't show that a whole run ends
 or can't crash.
 
@@ -113,22 +165,28 @@ or can't crash.
   timers, and counting no steps for it.
 - The warnings, and naming the place where the C module failed.
 - That a script's text is read as the right commands, and that a run starts from its `counter`.
-- The trace, the report's words, its counts of firings and steps, the exit code, and turning a
-  reading into the number of ticks since the script began.
+- The trace, the report's words, its counts of firings and steps, the exit code after an error, and
+  turning a reading into the number of ticks since the script began.
+- That the list's ticks add up to its total, and that a measured run has the same firings, verdict
+  and totals as one that isn't. A tick's counts of firings and cascaded timers, and the line during
+  which it went over budget.
 
 The tests compare whole runs with two plain models whose time never wraps. One passes a tick at a
 time, on short scripts. The other takes delays up to the longest and jumps of several laps, from any
 reading. To test the report of a mismatch, they put a fault in either side partway through such a
 script, and work out from the model where it has to show first. test/faults.sh builds a copy with
-faults in the C itself, such as a lost timer, a late one and a null pointer.
+faults in the C itself, such as a lost timer, a late one and a null pointer. A third model works out
+what each tick costs each side, and which budget it has.
 
 ## What's checked at run time
 Each time the counter moves, its reading has to have moved by just the ticks that were asked for.
 C's answers have to fit their types, and C checks the timer numbers that it's given. The counts of
-steps and firings stop the program if they'd overflow.
+steps and firings stop the program if they'd overflow, and so does charging a tick out of order.
 
 ## Where things are
 - legacy/ is the older module, in plain C. src/legacy.stet and src/legacy.c connect it.
 - src/wheel.stet is the wheel. src/buckets.stet explains its six levels, and why ties keep their order.
 - src/compare.stet runs the two side by side, and src/jumping.stet proves the rule about jumps.
+- src/meter.stet measures a run's ticks, in a ledger for each side (src/ledger.stet).
+  src/meter.tests has their model.
 - src/model.tests has the model for long scripts, and makes up the scripts.
