@@ -18,6 +18,8 @@ None.
 9. A run never exits with 0 if the wheel went over budget on any tick, even within a jump or on the
    last tick.
 10. Measuring ticks never changes a firing, the verdict on agreement, or the totals.
+11. A `postpone` never brings back a timer that isn't pending.
+12. A `postpone` never changes a period, or another timer's deadline.
 
 ## Other rules
 - The C counter is the only clock. The wheel is given its readings, and copes with the wrap as the
@@ -28,7 +30,12 @@ None.
 - The whole script is read before any of it runs, so one with a mistake prints no firings.
 - A timer's attached operations run in the order they were attached, and before the next timer
   fires. They stay attached when it's canceled or restarted.
-- A repeating timer is set again before its attached operations run, so they can cancel or restart it.
+- A repeating timer is set again before its attached operations run, so they can cancel, restart or
+  postpone it. One that fires once is no longer pending by then, so postponing it does nothing.
+- Postponements add up without limit, so a deadline can be any number of laps of the counter away,
+  or beyond the last tick that a script can reach.
+- Pending deadlines that are whole laps apart are a mismatch, though the counter reads the same at
+  both. The report gives the laps, counted from when the counter next shows that reading.
 - A repeating timer fires once for each period that a jump covers.
 - A jump of more than 2,147,483,647 ticks is made in several moves, since the counter can't show it
   in one. A script can run for at most 2^63 - 1 ticks in all.
@@ -46,6 +53,7 @@ None.
 - A script whose only budget is `budget none`, or comes after the last tick, still gets the line of
   ticks over budget.
 - At the counter's wrap, the timers that were waiting for it are cascaded, however soon they're due.
+  One that's due after a later wrap is cascaded at each wrap on the way, for the usual two steps.
 - A run with neither `--worst` nor a `budget` measures no ticks. With them, a jump still skips idle
   ticks, and memory doesn't grow with the number of ticks.
 - Names are compared byte for byte, so `a` and `A` are different timers.
