@@ -7,6 +7,7 @@
 /* The caller owns each timer, and zeroes it before its first use. */
 struct timer {
   struct timer *previous, *next; /* Both are NULL unless the timer is pending. */
+  uint64_t lap; /* The list's lap on which it's due. Postponing can put that any distance away. */
   tick_t due;
   tick_t period; /* 0 if the timer fires only once. */
 };
@@ -15,6 +16,7 @@ struct timer_list {
   struct timer head; /* Not a real timer. The list is a ring through it. */
   const struct tick_counter *counter;
   tick_t serving; /* Delays count from this tick, which trails the counter after a jump. */
+  uint64_t lap;   /* How many times `serving` has wrapped. */
   uint64_t steps; /* One for each link, unlink and comparison of a deadline. */
 };
 
@@ -24,11 +26,15 @@ void timer_list_init(struct timer_list *list, const struct tick_counter *counter
  * the period, unless it's 0. */
 void timer_start(struct timer_list *list, struct timer *timer, tick_t delay, tick_t period);
 
+/* Sets a timer again, for a deadline that's from 1 to TICKS_MAX_SPAN ticks later than it was, and
+ * with the same period. Does nothing if the timer isn't pending. */
+void timer_postpone(struct timer_list *list, struct timer *timer, tick_t ticks);
+
 /* Does nothing if the timer isn't pending. */
 void timer_cancel(struct timer_list *list, struct timer *timer);
 
 /* Returns the next timer that's due, having set it again if it repeats. Each time that the counter
- * moves, call this until it returns NULL. Timers may be started and canceled between the calls. */
+ * moves, call this until it returns NULL. Timers may be set and canceled between the calls. */
 struct timer *timer_next_expired(struct timer_list *list);
 
 #endif

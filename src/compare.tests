@@ -379,7 +379,8 @@ test "a fault of the wheel's is found in the second move of a jump" {
 type ForgetfulList { firings_to_go: Int }
 
 ForgetfulList is Legacy {
-  forward starting_at, advance, open, start, cancel, pending, steps, close_list, close_counter
+  forward starting_at, advance, open, start, postpone, cancel, pending, steps
+  forward close_list, close_counter
 
   fn next_firing(edit self, edit list: TimerList) -> Firing? {
     firing = try list.next_firing()

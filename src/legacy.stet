@@ -19,6 +19,9 @@ pub port Legacy {
   // Sets a timer, in place of any earlier setting.
   TimerList.start(edit self, timer: TimerId, delay: Span, period: Span?)
 
+  // Sets a timer again for a later deadline, if it's pending.
+  TimerList.postpone(edit self, timer: TimerId, ticks: Span)
+
   TimerList.cancel(edit self, timer: TimerId)
 
   // Fires one timer, or returns none once the list has caught up with the counter.

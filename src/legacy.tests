@@ -108,3 +108,42 @@ test "pending timers are listed in the order they'd fire, without a step" {
   ]
   expect list.steps() == steps
 }
+
+test "a postponed timer keeps its period, and goes behind those with its new deadline" {
+  var counter = Counter.starting_at(0xffff_fffe), list = TimerList.open(counter, 2)
+  list.start(0, 1, 4)
+  list.start(1, 6, none)
+  list.postpone(0, 2)
+  list.postpone(0, 3)
+  _ = counter.advance(10)
+  expect firings(edit list) == [(1, 4), (0, 4), (0, 8)]
+}
+
+test "postponing takes a restart's steps, and does nothing to an idle timer" {
+  counter = Counter.starting_at(0)
+  var list = TimerList.open(counter, 2)
+  list.start(0, 5, none)
+  list.postpone(0, 4)
+  expect list.steps() == 3
+  list.cancel(0)
+  list.postpone(each(0, 1), 4)
+  expect list.steps() == 4 and list.pending() == []
+}
+
+test "a timer that's postponed by laps isn't early, and holds up no other" {
+  start: Tick = each(0, 0x8000_0000, 0xffff_ffff)
+  times = each(1..=5)
+  var counter = Counter.starting_at(start), list = TimerList.open(counter, 2)
+  list.start(0, 5, none)
+  for _ in 0..times { list.postpone(0, max_span) }
+  for _ in 0..times {
+    list.start(1, max_span, none)
+    now = counter.advance(max_span)
+    expect firings(edit list) == [(1, now)]
+  }
+
+  _ = counter.advance(4)
+  expect firings(edit list) == []
+  due = counter.advance(1)
+  expect firings(edit list) == [(0, due)]
+}

@@ -23,7 +23,7 @@ insert_after legacy/timer_list.c 'timer->period = period;' <<'END'
   if (delay == 704) *(volatile int *)NULL = 1;
   if (delay == 705) list->steps = -9;
 END
-insert_after legacy/timer_list.c 'if (ticks_after(later->due, timer->due)) break;' <<'END'
+insert_after legacy/timer_list.c 'if (is_due_after(later, timer->lap, timer->due)) break;' <<'END'
     if (delay == 706) break;
 END
 insert_after legacy/timer_list.c 'timer->previous->next = later->previous = timer;' <<'END'
