@@ -12,8 +12,8 @@ const digit_bits = 6
 const per_level = 1 << digit_bits
 
 // The top digit of a 32-bit tick is at most 3. The bucket after that holds the deadlines that are
-// beyond the counter's wrap.
-const next_lap = 5 * per_level + 4
+// beyond the counter's wrap, by however many laps.
+pub const next_lap = 5 * per_level + 4
 
 pub const count = next_lap + 1
 

@@ -110,6 +110,8 @@ pub fn Queues.first(self, bucket: Bucket) -> TimerId? {
   @firsts[bucket]
 }
 
+pub fn Queues.last(self, bucket: Bucket) -> TimerId? { @lasts[bucket] }
+
 // The bucket's timers, from first to last.
 pub fn Queues.timers_in(self, bucket: Bucket) -> List<TimerId> {
   claim every timer in result { timer < @timer_count() and @bucket_of(timer) == bucket }

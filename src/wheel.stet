@@ -6,7 +6,12 @@ import ./order { Order }
 import ./queues { Queues }
 import ./ticks { Firing, PendingTimer, Span, Tick, TimerId }
 
-type Setting { due: Tick, period: Span? }
+// The timer is due when the counter shows `due`, having wrapped `wraps` more times.
+type Setting { wraps: Int = 0, due: Tick, period: Span? }
+
+fn Setting.bucket(self, now: Tick) -> Bucket {
+  if @wraps > 0 { buckets.next_lap } else { buckets.holding(@due, now) }
+}
 
 // A coarse bucket that opened, how many timers it held, and the wheel's steps once it was spread.
 pub data Cascade { tick: Tick, timers: Int, total_steps: Int }
@@ -216,12 +221,24 @@ pub fn Wheel.start(edit self, timer: TimerId, delay: Span, period: Span?) {
   claim never panics except [too_many_steps]
   claim terminates
 
+  @set_from(timer, Setting { due: @serving, period }, delay)
+}
+
+// Sets a timer again for a later deadline, if it's pending.
+pub fn Wheel.postpone(edit self, timer: TimerId, delay: Span) {
+  proved require timer < @timer_count()
+
+  if @queues.bucket_of(timer) is not none { @set_from(timer, @settings[timer], delay) }
+}
+
+// Gives a timer the setting that's `delay` ticks later than `from`.
+fn Wheel.set_from(edit self, timer: TimerId, from: Setting, delay: Span) {
   @cancel(timer)
-  due = @serving +% delay
-  @settings[timer] = Setting { due, period }
-  @queues.push(buckets.holding(due, @serving), timer)
-  @starts = proof_only(@starts.with_last(timer))
   add_steps(edit @steps, 1)
+  due = from.due +% delay
+  @settings[timer] = Setting { ..from, wraps: from.wraps + Int(due < from.due), due }
+  @queues.push(@settings[timer].bucket(@serving), timer)
+  @starts = proof_only(@starts.with_last(timer))
 }
 
 pub fn Wheel.cancel(edit self, timer: TimerId) {
@@ -286,7 +303,7 @@ pub fn Wheel.pending(self) -> List<PendingTimer> {
   }
 
   // A coarse bucket mixes deadlines. Ties share a bucket, and the sort keeps their order.
-  timers.sort_by_int(timer => Int(@settings[timer].due -% @serving))
+  timers.sort_by(timer => (@settings[timer].wraps, @settings[timer].due))
   timers.map(timer => PendingTimer {
     timer,
     due: @settings[timer].due,
@@ -351,7 +368,8 @@ fn Wheel.fire_first(edit self, bucket: Bucket) -> Firing {
 }
 
 // Moves on to where the lowest occupied bucket opens, and spreads its timers over finer buckets.
-// Those are all empty, so each ends up in the order that its timers were set.
+// Those are all empty, so each ends up in the order that its timers were set. At a wrap, the timers
+// that have to wait for another go round to the back of the same bucket, in order too.
 fn Wheel.cascade(edit self, bucket: Bucket) {
   proved require @queues.lowest_occupied() == bucket and not buckets.is_finest(bucket)
 
@@ -361,6 +379,7 @@ fn Wheel.cascade(edit self, bucket: Bucket) {
   claim terminates
 
   @serving +%= u32(buckets.opens_in(bucket, @serving))
+  last = @queues.last(bucket)
   var timers = 0
   while @queues.first(bucket) is some(timer) {
     invariant @queues.timer_count() == @settings.size
@@ -387,9 +406,11 @@ fn Wheel.cascade(edit self, bucket: Bucket) {
     decreases @queues.size_of(bucket)
 
     @queues.remove(timer)
-    @queues.push(buckets.holding(@settings[timer].due, @serving), timer)
+    if bucket == buckets.next_lap { @settings[timer].wraps -= 1 }
+    @queues.push(@settings[timer].bucket(@serving), timer)
     add_steps(edit @steps, 2)
     timers += 1
+    if timer == last { break }
   }
 
   @cascades.push(Cascade { tick: @serving, timers, total_steps: @steps })

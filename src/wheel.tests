@@ -80,6 +80,32 @@ test "a restart takes an unlink and a link, and canceling an idle timer takes no
   expect wheel.steps == 4
 }
 
+test "postponing takes a restart's steps, and does nothing to an idle timer" {
+  var wheel = Wheel.new(0, 2)
+  wheel.start(0, 5, none)
+  wheel.postpone(0, 4)
+  expect wheel.steps == 3
+  wheel.cancel(0)
+  wheel.postpone(each(0, 1), 4)
+  expect wheel.steps == 4 and wheel.pending() == []
+}
+
+test "timers that are postponed by laps are cascaded at each wrap, and keep their order" {
+  var wheel = Wheel.new(0, 3)
+  for (timer, laps) in [(2, 2), (1, 1), (0, 2)] {
+    wheel.start(timer, 5, none)
+    for _ in 0..4 * laps { wheel.postpone(timer, 1 << 30) }
+  }
+
+  expect firings(edit wheel, 0xffff_ffff) == []
+  expect wheel.next_firing(9) == Firing { timer: 1, tick: 5 }
+  expect wheel.cascades.map(cascade => cascade.timers) == [3]
+  expect firings(edit wheel, 0xffff_ffff) == []
+  expect wheel.next_firing(9) == Firing { timer: 2, tick: 5 }
+  expect wheel.cascades.map(cascade => cascade.timers) == [2]
+  expect firings(edit wheel, 9) == [(0, 5)]
+}
+
 // The model's time never wraps, and it lists its timers in the order they were set.
 data Pending { timer: Int, due: Int, period: Span? }
 
@@ -93,9 +119,9 @@ fn any_span(edit rng: random.Rng) -> Span {
 test "the wheel agrees with a plain list" (start: Tick, seed: u32) {
   var rng = random.new(seed), wheel = Wheel.new(start, 12)
   var pending = List<Pending>(), serving = Int(start), now = Int(start)
-  for _ in 0..400 {
+  for _ in 0..500 {
     timer = rng.below(12)
-    match rng.below(8) {
+    match rng.below(10) {
       0 => {
         wheel.cancel(timer)
         pending.retain(entry => entry.timer != timer)
@@ -108,6 +134,14 @@ test "the wheel agrees with a plain list" (start: Tick, seed: u32) {
         wheel.start(timer, delay, period)
         pending.retain(entry => entry.timer != timer)
         pending.push(Pending { timer, due: serving + delay, period })
+      }
+      4 | 5 => for _ in 0..=rng.below(6) {
+        delay: Span = if rng.chance(0.5) { max_span } else { any_span(edit rng) }
+        wheel.postpone(timer, delay)
+        if pending.find_where(entry => entry.timer == timer) is some(at) {
+          entry = pending.remove(at)
+          pending.push(Pending { ..entry, due: entry.due + delay })
+        }
       }
       else => {
         if serving == now { now += any_span(edit rng) }

@@ -39,7 +39,7 @@ END
 insert_after src/legacy.c '#include "timer_list.h"' <<'END'
 #define free(self) (sizeof *(self) == sizeof(tick_t) && *(tick_t *)(self) == 711 ? abort() : free(self))
 END
-insert_after src/wheel.stet 'due = @serving +% delay' <<'END'
+insert_after src/wheel.stet 'due = from.due +% delay' <<'END'
   if delay == 712 { panic("a fault in the wheel") }
 END
 stet build --dev -o faulty
