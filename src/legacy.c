@@ -79,7 +79,12 @@ static PendingTimerList legacy_TimerList_pending(TimerList *self) {
 
   for (int64_t seen = 0; timer != &self->list.head && seen <= self->timer_count; seen++) {
     U32OrNone period = {.is_some = timer->period != 0, .value = timer->period};
-    PendingTimer entry = {.timer = number_of(self, timer), .due = timer->due, .period = period};
+    PendingTimer entry = {
+        .timer = number_of(self, timer),
+        .due = timer->due,
+        .laps = timer->lap - self->list.lap - (timer->due < self->list.serving),
+        .period = period,
+    };
     stet_push(&pending, entry);
     timer = timer->next;
   }

@@ -147,3 +147,15 @@ test "a timer that's postponed by laps isn't early, and holds up no other" {
   due = counter.advance(1)
   expect firings(edit list) == [(0, due)]
 }
+
+test "pending timers with the same reading are told apart by their laps" {
+  counter = Counter.starting_at(0xffff_fffe)
+  var list = TimerList.open(counter, 2)
+  list.start(0, 5, none)
+  for _ in 0..8 { list.postpone(0, 1 << 30) }
+  list.start(1, 5, none)
+  expect list.pending() == [
+    PendingTimer { timer: 1, due: 3, period: none },
+    PendingTimer { timer: 0, due: 3, laps: 2, period: none },
+  ]
+}

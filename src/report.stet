@@ -4,7 +4,7 @@ import ./compare { Mismatch, Outcome, PendingMismatch }
 import ./ledger { TickCost }
 import ./meter { Tallies }
 import ./progress { Place }
-import ./ticks { Firing, Instant, PendingTimer, TimerId }
+import ./ticks { Firing, Instant, PendingTimer, Tick, TimerId }
 
 pub fn firing_line(at: Instant, name: Str) -> Text { "{when(at)}: {name}\n" }
 
@@ -92,8 +92,12 @@ fn pending_mismatch_lines(mismatch: PendingMismatch, names: [Text]) -> Text {
 
 fn holding(next: PendingTimer?, names: [Text]) -> Text {
   pending = next else return "has no more"
-  held = "has {name_of(pending.timer, names)}, due at counter {pending.due}"
+  held = "has {name_of(pending.timer, names)}, due at {deadline_text(pending.due, pending.laps)}"
   if pending.period is some(period) { "{held}, with period {period}" } else { held }
+}
+
+fn deadline_text(due: Tick, laps: Int) -> Text {
+  if laps == 0 { "counter {due}" } else { "counter {due} plus {laps.with_noun("lap", "laps")}" }
 }
 
 // Nothing has checked the number of a timer that only the list has.

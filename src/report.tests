@@ -8,6 +8,13 @@ test work_line {
   1_000_000, 2 => "Steps of work: list 1,000,000, wheel 2, saved 999,998 (99.9%)."
 }
 
+test deadline_text {
+  7, 0    => "counter 7"
+  7, 1    => "counter 7 plus 1 lap"
+  7, 2000 => "counter 7 plus 2,000 laps"
+  7, -2   => "counter 7 plus -2 laps"
+}
+
 expect action(Firing { timer: 0, tick: 40 }, Instant { elapsed: 1, reading: 7 }, ["reply"])
   == "fired reply, which it had due at counter 40"
 

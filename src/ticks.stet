@@ -22,5 +22,6 @@ pub type TimerId = Size
 
 pub data Firing { timer: TimerId, tick: Tick }
 
-// The period isn't a Span, since a faulty list may hold any number.
-pub data PendingTimer { timer: TimerId, due: Tick, period: u32? }
+// It's due `laps` whole laps after the counter next shows `due`. A faulty list may hold any
+// numbers, so the laps can be negative, and the period isn't a Span.
+pub data PendingTimer { timer: TimerId, due: Tick, laps: Int = 0, period: u32? }

@@ -307,6 +307,7 @@ pub fn Wheel.pending(self) -> List<PendingTimer> {
   timers.map(timer => PendingTimer {
     timer,
     due: @settings[timer].due,
+    laps: @settings[timer].wraps - Int(@settings[timer].due < @serving),
     period: @settings[timer].period,
   })
 }

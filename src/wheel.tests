@@ -163,6 +163,7 @@ test "the wheel agrees with a plain list" (start: Tick, seed: u32) {
     expect wheel.pending() == pending.sorted_by(entry => entry.due).map(entry => PendingTimer {
       timer: entry.timer,
       due: u32.wrap(entry.due),
+      laps: (entry.due - serving) / (1 << 32),
       period: entry.period,
     })
   }

@@ -22,6 +22,7 @@ insert_after legacy/timer_list.c 'timer->period = period;' <<'END'
   if (delay == 703) { stray = *timer; timer = &stray; }
   if (delay == 704) *(volatile int *)NULL = 1;
   if (delay == 705) list->steps = -9;
+  if (delay == 713) timer->lap++;
 END
 insert_after legacy/timer_list.c 'if (is_due_after(later, timer->lap, timer->due)) break;' <<'END'
     if (delay == 706) break;
@@ -66,9 +67,10 @@ Steps
 END
 }
 
-# Lost, late, with the wrong period, unknown, out of order, and linked in a circle.
+# Lost, late, a lap late, with the wrong period, unknown, out of order, and linked in a circle.
 expect_pending 'start a 777; tick 10' 'no more' 'a, due at counter 777'
 expect_pending 'start a 701; tick 10' 'a, due at counter 702' 'a, due at counter 701'
+expect_pending 'start a 713; tick 10' 'a, due at counter 713 plus 1 lap' 'a, due at counter 713'
 expect_pending 'repeat a 702; tick 10' \
   'a, due at counter 702, with period 4294967295' 'a, due at counter 702, with period 702'
 expect_pending 'start a 703; tick 10' \
