@@ -89,7 +89,7 @@ tick 0 is never judged. Neither report is printed at a mismatch, or if the C mod
 
 | These steps | Belong to |
 |-|-|
-| A `start`, `repeat` or `cancel` line | The tick that the clock has reached |
+| A `start`, `repeat`, `postpone` or `cancel` line | The tick that the clock has reached |
 | A firing: finding it, setting it again and its attached operations | Its own tick, even within a jump |
 | A cascade, and the search that finds it | The tick on which its bucket opens, even within a jump |
 | A comparison or a search that finds nothing more to do | The last tick of that move of the counter |
@@ -104,8 +104,9 @@ A script has one command on each line, and `#` starts a comment. A name is any o
 | `counter READING` | Sets where the counter starts, which is otherwise 0. It has to come first |
 | `start NAME DELAY` | Sets a timer to fire once, in place of any earlier setting |
 | `repeat NAME PERIOD` | The same, to fire every PERIOD ticks |
+| `postpone NAME TICKS` | Makes a timer's deadline TICKS later, if it's pending |
 | `cancel NAME` | Stops a timer, if it's pending |
-| `on NAME OPERATION` | From here on, does a `start`, a `repeat` or a `cancel` each time NAME fires |
+| `on NAME OPERATION` | From here on, does a `start`, a `repeat`, a `postpone` or a `cancel` each time NAME fires |
 | `tick [COUNT]` | Advances the clock one tick at a time, once or COUNT times |
 | `jump COUNT` | Advances the clock all at once |
 | `budget STEPS` | Sets the most steps that a tick may take, from 1 to 2,147,483,647, from the next tick on |
@@ -113,6 +114,12 @@ A script has one command on each line, and `#` starts a comment. A name is any o
 
 A delay or a period is from 1 to 2,147,483,647 ticks. In an `on`, it counts from the tick of the
 firing, even in the middle of a jump.
+
+A postponement has the same range, but counts from the timer's deadline. Postponements add up, even
+to many laps of the counter. A repeating timer keeps its period, and its later firings count from
+the postponed one. For ties and for steps, a `postpone` is like restarting the timer for its new
+deadline. It does nothing to a timer that isn't pending, but one that's due on the present tick and
+has yet to fire still is.
 
 A name that no `start` or `repeat` sets, even in an `on`, gets a warning on standard error. The run
 goes on as usual, since a recording may cancel a timer from before it began.

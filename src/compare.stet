@@ -104,8 +104,10 @@ pub fn run<E>(
 
   // Timers are only set and canceled by the script's operations, and by their own firing.
   claim never uses Wheel.start except [perform, Wheel.next_firing]
+  claim never uses Wheel.postpone except [perform]
   claim never uses Wheel.cancel except [perform, Wheel.next_firing]
   claim never uses Legacy.start except [perform]
+  claim never uses Legacy.postpone except [perform]
   claim never uses Legacy.cancel except [perform]
   claim never uses perform except [Pair.obey]
   claim never uses perform_all except [Pair.advance]
@@ -299,10 +301,12 @@ fn perform(operation: Operation, edit list: TimerList, edit wheel: Wheel) {
       wheel.has_just_set(timer, delay, none) and Legacy.start(_, timer, delay, none) called
     :repeat(timer, period) =>
       wheel.has_just_set(timer, period, period) and Legacy.start(_, timer, period, period) called
+    :postpone(timer, delay) =>
+      wheel.has_postponed(old wheel, timer, delay) and Legacy.postpone(_, timer, delay) called
     :cancel(timer) => not wheel.is_pending(timer) and Legacy.cancel(_, timer) called
   }
 
-  claim Legacy.start.calls.size + Legacy.cancel.calls.size == 1
+  claim Legacy.start.calls.size + Legacy.postpone.calls.size + Legacy.cancel.calls.size == 1
   claim wheel.serving == old wheel.serving
     and wheel.follows(old wheel, exception: operation.timer())
 
@@ -314,6 +318,10 @@ fn perform(operation: Operation, edit list: TimerList, edit wheel: Wheel) {
     :repeat(timer, period) => {
       list.start(timer, period, period)
       wheel.start(timer, period, period)
+    }
+    :postpone(timer, delay) => {
+      list.postpone(timer, delay)
+      wheel.postpone(timer, delay)
     }
     :cancel(timer) => {
       list.cancel(timer)

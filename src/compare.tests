@@ -35,6 +35,17 @@ test "timers cancel and restart one another, and themselves" {
   expect firings_of("repeat a 2; {move} 3; start a 2; {move} 9") == "a@2 a@5"
 }
 
+test "a firing can postpone a timer that has yet to fire on its tick, but not one that has" {
+  move = each("tick", "jump")
+  expect firings_of("start a 5; start b 5; on a postpone b 2; {move} 9") == "a@5 b@7"
+  expect firings_of("start a 5; start b 5; on b postpone a 2; {move} 9") == "a@5 b@5"
+}
+
+test "postponements add up to more than the counter can show" {
+  far = "start a 2147483647" + "; postpone a 2147483647".repeat(4)
+  expect firings_of("counter 4294967290; {far}; start b 9; jump 20000000000") == "b@9 a@10737418235"
+}
+
 test "attached operations run in order, from the line that attaches them" {
   expect firings_of("start a 1; on a start b 1; on a cancel b; tick 3") == "a@1"
   expect firings_of("start a 1; on a cancel b; on a start b 1; tick 3") == "a@1 b@2"
@@ -76,12 +87,17 @@ data Pending { timer: TimerId, due: Int, period: Int? }
 fn model_perform(edit pending: List<Pending>, operation: Operation, now: Int) {
   match operation {
     :start(timer, _) | :repeat(timer, _) | :cancel(timer) => pending.retain(p => p.timer != timer)
+    :postpone(_, _) => {}
   }
 
   match operation {
     :start(timer, delay) => pending.push(Pending { timer, due: now + delay, period: none })
     :repeat(timer, period) =>
       pending.push(Pending { timer, due: now + period, period: Int(period) })
+    :postpone(timer, delay) => if pending.find_where(p => p.timer == timer) is some(at) {
+      entry = pending.remove(at)
+      pending.push(Pending { ..entry, due: entry.due + delay })
+    }
     :cancel(_) => {}
   }
 }

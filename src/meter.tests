@@ -44,17 +44,23 @@ fn Costs.spend(edit self, list: Int, wheel: Int, firings: Int = 0, cascaded: Int
 }
 
 fn Costs.perform(edit self, operation: Operation) {
-  if @pending.find_where(entry => entry.timer == operation.timer()) is some(at) {
-    _ = @pending.remove(at)
-    @spend(1, 1)
-  }
+  earlier = @pending.find_where(p => p.timer == operation.timer()).map(at => @pending.remove(at))
+  if earlier is not none { @spend(1, 1) }
 
-  (:start(timer, delay) | :repeat(timer, delay)) = operation else return
-  due = @now + delay
-  comparisons = min(@pending.count(entry => entry.due <= due) + 1, @pending.size)
+  match operation {
+    :start(timer, delay) => @link(Pending { timer, due: @now + delay, period: none })
+    :repeat(timer, period) => @link(Pending { timer, due: @now + period, period: Int(period) })
+    :postpone(_, delay) => if earlier is some(entry) {
+      @link(Pending { ..entry, due: entry.due + delay })
+    }
+    :cancel(_) => {}
+  }
+}
+
+fn Costs.link(edit self, added: Pending) {
+  comparisons = min(@pending.count(entry => entry.due <= added.due) + 1, @pending.size)
   @spend(comparisons + 1, 1)
-  period: Int? = if operation is :repeat(_, _) { Int(delay) } else { none }
-  @pending.push(Pending { timer, due, period })
+  @pending.push(added)
 }
 
 // When a deadline is next cascaded: at the start of its lap, or else of its largest block of ticks

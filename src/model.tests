@@ -38,12 +38,17 @@ pub fn Model.obey(edit self, command: Command) {
 fn Model.perform(edit self, operation: Operation) {
   match operation {
     :start(timer, _) | :repeat(timer, _) | :cancel(timer) => @pending.retain(p => p.timer != timer)
+    :postpone(_, _) => {}
   }
 
   match operation {
     :start(timer, delay) => @pending.push(Pending { timer, due: @now + delay, period: none })
     :repeat(timer, period) =>
       @pending.push(Pending { timer, due: @now + period, period: Int(period) })
+    :postpone(timer, delay) => if @pending.find_where(p => p.timer == timer) is some(at) {
+      entry = @pending.remove(at)
+      @pending.push(Pending { ..entry, due: entry.due + delay })
+    }
     :cancel(_) => {}
   }
 }
@@ -71,6 +76,7 @@ pub fn Model.left_pending(self, first_reading: Tick) -> List<PendingTimer> {
   @pending.sorted_by(entry => entry.due).map(entry => PendingTimer {
     timer: entry.timer,
     due: u32.wrap(first_reading + entry.due),
+    laps: (entry.due - @now) / (1 << 32),
     period: entry.period.map(period => u32(period)),
   })
 }
@@ -150,6 +156,7 @@ fn operation_text(operation: Operation) -> Text {
   match operation {
     :start(timer, delay) => "start {timer} {delay}"
     :repeat(timer, period) => "repeat {timer} {period}"
+    :postpone(timer, delay) => "postpone {timer} {delay}"
     :cancel(timer) => "cancel {timer}"
   }
 }

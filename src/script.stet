@@ -4,11 +4,15 @@ import unicode
 import ./ticks { Span, Tick, TimerId }
 
 // What a line or a firing can do to a timer.
-pub type Operation = start(TimerId, Span) | repeat(TimerId, Span) | cancel(TimerId)
+pub type Operation =
+  | start(TimerId, Span)
+  | repeat(TimerId, Span)
+  | postpone(TimerId, Span)
+  | cancel(TimerId)
 
 pub fn Operation.timer(self) -> TimerId {
   match self {
-    :start(timer, _) | :repeat(timer, _) | :cancel(timer) => timer
+    :start(timer, _) | :repeat(timer, _) | :postpone(timer, _) | :cancel(timer) => timer
   }
 }
 
@@ -48,13 +52,14 @@ pub data Script { first_reading: Tick, names: List<Text>, lines: List<Line> }
 pub fn Script.has_budget_line(self) -> Bool { @lines.any(line => line.command is :budget(_)) }
 
 pub table Problem | message: Str {
-  unknown_command | "expected counter, start, repeat, cancel, on, tick, jump or budget"
+  unknown_command | "expected counter, start, repeat, postpone, cancel, on, tick, jump or budget"
   bad_counter     | "expected counter READING, from 0 to 4294967295"
   late_counter    | "counter has to be the first command"
   bad_start       | "expected start NAME DELAY, with a delay from 1 to 2147483647"
   bad_repeat      | "expected repeat NAME PERIOD, with a period from 1 to 2147483647"
+  bad_postpone    | "expected postpone NAME TICKS, with ticks from 1 to 2147483647"
   bad_cancel      | "expected cancel NAME"
-  bad_on          | "expected on NAME, and then a start, a repeat or a cancel"
+  bad_on          | "expected on NAME, and then a start, a repeat, a postpone or a cancel"
   bad_tick        | "expected tick, or tick COUNT"
   bad_jump        | "expected jump COUNT"
   bad_budget      | "expected budget STEPS, from 1 to 2147483647, or budget none"
@@ -142,6 +147,8 @@ fn Parser.operation(edit self, words: [Str], if_unknown: Problem) -> Operation {
     ["start", ..] => fail Problem.bad_start
     ["repeat", name, period] if parse_span(period) is some(span) => :repeat(@id(name), span)
     ["repeat", ..] => fail Problem.bad_repeat
+    ["postpone", name, delay] if parse_span(delay) is some(span) => :postpone(@id(name), span)
+    ["postpone", ..] => fail Problem.bad_postpone
     ["cancel", name] => :cancel(@id(name))
     ["cancel", ..] => fail Problem.bad_cancel
     else => fail if_unknown

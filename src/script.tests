@@ -12,6 +12,8 @@ test "every command is read, past comments and blank lines" {
     jump 5000000000
     budget 2147483647
     budget none
+    postpone b 2147483647
+    on c postpone a 1
     """)
   expect script.first_reading == 0xffff_ffff
   expect script.names == ["b", "a", "c"]
@@ -25,6 +27,8 @@ test "every command is read, past comments and blank lines" {
     Line { number: 10, command: :jump(5_000_000_000) },
     Line { number: 11, command: :budget(2147483647) },
     Line { number: 12, command: :budget(none) },
+    Line { number: 13, command: :perform(:postpone(0, 2147483647)) },
+    Line { number: 14, command: :attach(2, :postpone(1, 1)) },
   ]
 }
 
@@ -48,6 +52,13 @@ test problem_in {
   "start a 2147483648"       => :bad_start
   "start a 1 2"              => :bad_start
   "repeat a 0"               => :bad_repeat
+  "postpone"                 => :bad_postpone
+  "postpone a"               => :bad_postpone
+  "postpone a 0"             => :bad_postpone
+  "postpone a -1"            => :bad_postpone
+  "postpone a 2147483648"    => :bad_postpone
+  "postpone a 1 2"           => :bad_postpone
+  "on a postpone a 0"        => :bad_postpone
   "cancel a b"               => :bad_cancel
   "on"                       => :bad_on
   "on a"                     => :bad_on

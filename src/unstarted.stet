@@ -23,7 +23,7 @@ fn started_by(command: Command) -> TimerId? {
   (:perform(operation) | :attach(_, operation)) = command else return none
   match operation {
     :start(timer, _) | :repeat(timer, _) => timer
-    :cancel(_) => none
+    :postpone(_, _) | :cancel(_) => none
   }
 }
 

@@ -14,6 +14,8 @@ test unstarted_in {
   "on a start a 1"                          => ""
   "cancel b; on a start b 1"                => "a@2"
   "cancel b; on a repeat b 1"               => "a@2"
+  "postpone a 1; on b postpone c 1"         => "a@1 b@2 c@2"
+  "postpone a 1; start a 1"                 => ""
   "on a cancel a"                           => "a@1"
   "# z; on z cancel a; cancel a; cancel m"  => "z@2 a@2 m@4"
   "start a 1; cancel A # start A 1; jump 1" => "A@2"

@@ -80,11 +80,20 @@ pub spec fn Wheel.turn(self, timer: TimerId) -> Int {
 }
 
 // Whether the timer was set just now, after every other.
-pub spec fn Wheel.has_just_set(self, timer: TimerId, delay: Span, period: Span?) -> Bool {
+pub spec fn Wheel.has_just_set(self, timer: TimerId, delay: Int, period: Span?) -> Bool {
   @is_pending(timer)
     and @wait(timer) == delay
     and @period(timer) == period
     and every other in 0..@timer_count() { other == timer or @turn(other) < @turn(timer) }
+}
+
+// Whether the timer, if it was pending, was set just now for a deadline that's `delay` ticks later.
+pub spec fn Wheel.has_postponed(self, before: Wheel, timer: TimerId, delay: Span) -> Bool {
+  if before.is_pending(timer) {
+    @has_just_set(timer, before.wait(timer) + delay, before.period(timer))
+  } else {
+    not @is_pending(timer)
+  }
 }
 
 // Whether all that has happened to the timers, with at most one exception, is that time has passed.
