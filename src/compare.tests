@@ -135,9 +135,10 @@ const names: List<Text> = ["a", "b", "c", "d", "e", "f"]
 fn any_operation(edit rng: random.Rng) -> Operation {
   timer = rng.below(names.size)
   span = u32(if rng.chance(0.3) { 1 + rng.below(16) } else { 16 * (1 + rng.below(8)) })
-  match rng.below(4) {
+  match rng.below(5) {
     0 => :cancel(timer)
     1 => :repeat(timer, span)
+    2 => :postpone(timer, span)
     else => :start(timer, span)
   }
 }

@@ -63,10 +63,13 @@ fn Costs.link(edit self, added: Pending) {
   @pending.push(added)
 }
 
-// When a deadline is next cascaded: at the start of its lap, or else of its largest block of ticks
-// that the clock has yet to enter.
+// When a deadline is next cascaded: at each wrap before it, and then at the start of its largest
+// block of ticks that the clock has yet to enter.
 fn Costs.next_cascade(self, due: Int) -> Int? {
-  for bits in [32, 30, 24, 18, 12, 6] {
+  next_wrap = @now + (1 << 32) - (@first_reading + @now) % (1 << 32)
+  if next_wrap <= due { return next_wrap }
+
+  for bits in [30, 24, 18, 12, 6] {
     opening = due - (@first_reading + due) % (1 << bits)
     if opening > @now { return opening }
   }

@@ -107,11 +107,24 @@ pub fn Model.any_span(self, edit rng: random.Rng) -> Span {
 
 fn Model.any_operation(self, edit rng: random.Rng) -> Operation {
   timer = rng.below(timer_count)
-  match rng.below(4) {
+  match rng.below(5) {
     0 => :cancel(timer)
     1 => :repeat(timer, @any_span(edit rng))
+    2 => :postpone(timer, @any_span(edit rng))
     else => :start(timer, @any_span(edit rng))
   }
+}
+
+// Postpones a timer until it ties with another, or is due on the same reading of a later lap.
+fn Model.any_postponements(self, edit rng: random.Rng) -> List<Command> {
+  (some(entry), some(other)) = (rng.choice(@pending), rng.choice(@pending)) else return []
+  total = other.due + rng.below(3) * (1 << 32) - entry.due
+  var commands = List<Command>()
+  for done in 0..total by max_span {
+    commands.push(:perform(:postpone(entry.timer, u32(min(total - done, max_span)))))
+  }
+
+  commands
 }
 
 // Up to four laps, and often to within a tick of a deadline. A move that would fire more than a few
@@ -131,7 +144,7 @@ fn Model.any_move(self, edit rng: random.Rng) -> Command {
   if count <= 70 and rng.chance(0.7) { :tick(count) } else { :jump(count) }
 }
 
-// Returns commands that go on from where the model is.
+// Returns at least `count` commands, which go on from where the model is.
 pub fn Model.any_commands(self, edit rng: random.Rng, count: Size) -> List<Command> {
   var model = copy self, commands = List<Command>()
   for _ in 0..count {
@@ -147,6 +160,12 @@ pub fn Model.any_commands(self, edit rng: random.Rng, count: Size) -> List<Comma
 
     model.obey(command)
     commands.push(command)
+    if rng.chance(0.1) {
+      for postponement in model.any_postponements(edit rng) {
+        model.obey(postponement)
+        commands.push(postponement)
+      }
+    }
   }
 
   commands

@@ -29,7 +29,7 @@ fn expected_in(text: Str) -> Text {
     for at in 1..words.size {
       name = words[at]
       is_started = text.contains("start {name} ") or text.contains("repeat {name} ")
-      if words[at - 1] is "on" | "cancel" and not is_started and not names.has(name) {
+      if words[at - 1] is "on" | "postpone" | "cancel" and not is_started and not names.has(name) {
         names.push(name)
         expected.push("{name}@{index + 1}")
       }

@@ -78,6 +78,11 @@ expect_pending 'start a 703; tick 10' \
 expect_pending 'start a 706; start b 706; tick 10' 'b, due at counter 706' 'a, due at counter 706'
 expect_pending 'start a 707; tick 10' 'a, due at counter 707' 'no more'
 
+# Each side postpones from its own deadline, so that can't hide a fault.
+expect_pending 'start a 777; postpone a 3; tick 10' 'no more' 'a, due at counter 780'
+expect_pending 'start a 701; postpone a 3; tick 10' 'a, due at counter 705' 'a, due at counter 704'
+expect_pending 'start a 3; postpone a 701; tick 10' 'a, due at counter 705' 'a, due at counter 704'
+
 run 1 'start a 703; jump 703'
 grep -qx "  the list fired a timer that isn't in the script" out
 
@@ -91,6 +96,7 @@ expect_failure() {
 fired='tick 1 (counter 1): b'
 expect_failure 'counter 709; tick' 'before the first line' ''
 expect_failure 'start a 704; tick 10' 'during line 1' ''
+expect_failure 'start a 1; postpone a 704; tick 10' 'during line 2' ''
 expect_failure '# A comment; start b 1; on b start a 704;; jump 9; tick' 'during line 5' "$fired"
 expect_failure 'start b 1; tick; jump 710' 'during line 3' "$fired"
 expect_failure 'start b 1; tick; start a 705' 'after the last line' "$fired"

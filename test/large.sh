@@ -47,3 +47,22 @@ grep -q '(99\.6%)\.$' out
 grep -A1 "^The list's worst" out | grep -q ': 4,003 steps,'
 grep -A1 "^The wheel's worst" out | grep -q ': 7,781 steps,'
 [ "$(grep -c '^  tick' out)" -eq 2000 ]
+
+# Each of 100,000 firings postpones two timers by the most that it can, to 50,000 laps away.
+"$PROGRAM" --trace > out <<'END'
+counter 4294967290
+start a 5
+start b 5
+repeat block 1
+start last 100001
+on block postpone b 2147483647
+on block postpone a 2147483647
+on last cancel block
+jump 300000000000000
+END
+tail -n 4 out | head -n 3 > ending
+diff - ending <<'END'
+tick 214748364700005 (counter 4294867295): b
+tick 214748364700005 (counter 4294867295): a
+The list and the wheel agree on 100,003 firings in 300,000,000,000,000 ticks.
+END
