@@ -6,7 +6,7 @@
 
 typedef uint32_t tick_t;
 
-/* The longest delay or move, which is just under half a lap of the counter. */
+/* Two ticks can only be compared if they're at most this far apart. */
 #define TICKS_MAX_SPAN 0x7fffffffu
 
 struct tick_counter {
@@ -15,5 +15,10 @@ struct tick_counter {
 
 /* Moves the counter on by at most TICKS_MAX_SPAN, and returns its new reading. */
 tick_t ticks_advance(struct tick_counter *counter, tick_t ticks);
+
+/* Whether a comes after b. Never use > for this, since it's wrong across a wrap. */
+static inline int ticks_after(tick_t a, tick_t b) {
+  return (tick_t)(b - a) > TICKS_MAX_SPAN;
+}
 
 #endif

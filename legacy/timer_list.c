@@ -2,16 +2,27 @@
 
 #include <stddef.h>
 
-void timer_list_init(struct timer_list *list, const struct tick_counter *counter) {
+void timer_list_init(struct timer_list *list, const struct tick_counter *counter,
+                     const struct timer *timers, uint64_t *due_laps) {
   list->head.previous = list->head.next = &list->head;
   list->counter = counter;
   list->serving = counter->now;
   list->lap = 0;
   list->steps = 0;
+  list->timers = timers;
+  list->due_laps = due_laps;
+  list->has_postponed = 0;
 }
 
-static int is_due_after(const struct timer *timer, uint64_t lap, tick_t tick) {
-  return timer->lap == lap ? timer->due > tick : timer->lap > lap;
+static inline int is_due_after(const struct timer_list *list, const struct timer *timer,
+                               uint64_t lap, tick_t tick) {
+  uint64_t due_lap;
+
+  /* Only postponing can put two ticks too far apart to be compared without their laps. */
+  if (!list->has_postponed) return ticks_after(timer->due, tick);
+
+  due_lap = list->due_laps[timer - list->timers];
+  return due_lap == lap ? timer->due > tick : due_lap > lap;
 }
 
 /* Sets a timer whose delay counts from the given tick of the given lap. */
@@ -21,13 +32,14 @@ static void set_from(struct timer_list *list, struct timer *timer, uint64_t lap,
 
   timer_cancel(list, timer);
   timer->due = tick + delay;
-  timer->lap = lap + (timer->due < tick);
+  if (timer->due < tick) lap++;
+  list->due_laps[timer - list->timers] = lap;
   timer->period = period;
 
   /* Walk past equal deadlines too, so that they fire in the order they were set. */
   for (later = list->head.next; later != &list->head; later = later->next) {
     list->steps++;
-    if (is_due_after(later, timer->lap, timer->due)) break;
+    if (is_due_after(list, later, lap, timer->due)) break;
   }
 
   timer->next = later;
@@ -41,7 +53,10 @@ void timer_start(struct timer_list *list, struct timer *timer, tick_t delay, tic
 }
 
 void timer_postpone(struct timer_list *list, struct timer *timer, tick_t ticks) {
-  if (timer->next) set_from(list, timer, timer->lap, timer->due, ticks, timer->period);
+  if (!timer->next) return;
+
+  list->has_postponed = 1;
+  set_from(list, timer, list->due_laps[timer - list->timers], timer->due, ticks, timer->period);
 }
 
 void timer_cancel(struct timer_list *list, struct timer *timer) {
@@ -60,9 +75,9 @@ struct timer *timer_next_expired(struct timer_list *list) {
 
   if (first != &list->head) {
     list->steps++;
-    if (!is_due_after(first, lap, now)) {
+    if (!is_due_after(list, first, lap, now)) {
+      if (first->due < list->serving) list->lap++;
       list->serving = first->due;
-      list->lap = first->lap;
       timer_cancel(list, first);
       if (first->period) timer_start(list, first, first->period, first->period);
       return first;

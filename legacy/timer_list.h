@@ -7,7 +7,6 @@
 /* The caller owns each timer, and zeroes it before its first use. */
 struct timer {
   struct timer *previous, *next; /* Both are NULL unless the timer is pending. */
-  uint64_t lap; /* The list's lap on which it's due. Postponing can put that any distance away. */
   tick_t due;
   tick_t period; /* 0 if the timer fires only once. */
 };
@@ -18,9 +17,17 @@ struct timer_list {
   tick_t serving; /* Delays count from this tick, which trails the counter after a jump. */
   uint64_t lap;   /* How many times `serving` has wrapped. */
   uint64_t steps; /* One for each link, unlink and comparison of a deadline. */
+
+  /* Postponing can put a deadline any distance away, so timers[i] is due on lap due_laps[i]. That's
+   * kept apart, since larger timers make the list slower to walk. */
+  const struct timer *timers;
+  uint64_t *due_laps;
+  int has_postponed;
 };
 
-void timer_list_init(struct timer_list *list, const struct tick_counter *counter);
+/* All of the list's timers have to be in `timers`, and `due_laps` needs room for as many. */
+void timer_list_init(struct timer_list *list, const struct tick_counter *counter,
+                     const struct timer *timers, uint64_t *due_laps);
 
 /* Sets a timer, in place of any earlier setting. The delay is from 1 to TICKS_MAX_SPAN, and so is
  * the period, unless it's 0. */

@@ -18,7 +18,7 @@ struct TimerList {
 
 static void *allocate_zeroed(size_t size) {
   void *memory = calloc(1, size);
-  if (!memory) abort();
+  if (!memory && size) abort();
   return memory;
 }
 
@@ -48,7 +48,8 @@ static void legacy_free_Counter(Counter *self) { free(self); }
 
 static TimerList *legacy_TimerList_open(Counter *counter, int64_t timer_count) {
   TimerList *self = allocate_zeroed(sizeof *self + timer_count * sizeof(struct timer));
-  timer_list_init(&self->list, &counter->counter);
+  uint64_t *due_laps = allocate_zeroed(timer_count * sizeof *due_laps);
+  timer_list_init(&self->list, &counter->counter, self->timers, due_laps);
   self->timer_count = timer_count;
   return self;
 }
@@ -79,12 +80,12 @@ static PendingTimerList legacy_TimerList_pending(TimerList *self) {
 
   for (int64_t seen = 0; timer != &self->list.head && seen <= self->timer_count; seen++) {
     U32OrNone period = {.is_some = timer->period != 0, .value = timer->period};
-    PendingTimer entry = {
-        .timer = number_of(self, timer),
-        .due = timer->due,
-        .laps = timer->lap - self->list.lap - (timer->due < self->list.serving),
-        .period = period,
-    };
+    PendingTimer entry = {.timer = number_of(self, timer), .due = timer->due, .period = period};
+    if (entry.timer < self->timer_count) {
+      uint64_t next_showing = self->list.lap + (timer->due < self->list.serving);
+      entry.laps = self->list.due_laps[entry.timer] - next_showing;
+    }
+
     stet_push(&pending, entry);
     timer = timer->next;
   }
@@ -94,7 +95,10 @@ static PendingTimerList legacy_TimerList_pending(TimerList *self) {
 
 static int64_t legacy_TimerList_steps(TimerList *self) { return self->list.steps; }
 
-static void legacy_free_TimerList(TimerList *self) { free(self); }
+static void legacy_free_TimerList(TimerList *self) {
+  free(self->list.due_laps);
+  free(self);
+}
 
 static void legacy_TimerList_close_list(TimerList *self) { legacy_free_TimerList(self); }
 

@@ -11,7 +11,8 @@ pub fn Instant.back_to(self, reading: Tick) -> Instant {
   Instant { elapsed: @elapsed - Int(@reading -% reading), reading }
 }
 
-// The most ticks that the old module takes at once, which is just under half a lap of the counter.
+// The old module orders two ticks by their signed difference, which only works if they're less than
+// half a lap of the counter apart. Once a timer has been postponed, it goes by their laps too.
 pub const max_span = (1 << 31) - 1
 
 // A number of ticks that the counter can measure: a delay, a period or one move of the clock.

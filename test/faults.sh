@@ -22,9 +22,9 @@ insert_after legacy/timer_list.c 'timer->period = period;' <<'END'
   if (delay == 703) { stray = *timer; timer = &stray; }
   if (delay == 704) *(volatile int *)NULL = 1;
   if (delay == 705) list->steps = -9;
-  if (delay == 713) timer->lap++;
+  if (delay == 713) list->due_laps[timer - list->timers]++;
 END
-insert_after legacy/timer_list.c 'if (is_due_after(later, timer->lap, timer->due)) break;' <<'END'
+insert_after legacy/timer_list.c 'if (is_due_after(list, later, lap, timer->due)) break;' <<'END'
     if (delay == 706) break;
 END
 insert_after legacy/timer_list.c 'timer->previous->next = later->previous = timer;' <<'END'
