@@ -78,7 +78,17 @@ pub spec fn plain_opens_in(bucket: Int, now: Int) -> Int {
   (bucket - 320) * (1 << 30) - now
 }
 
-// These four facts are all that the wheel's proofs need to know about the arithmetic.
+// These six facts are all that the wheel's proofs need to know about the arithmetic.
+
+pub proof fn next_lap_is_last(due: Tick, now: Tick) {
+  about plain_holding(due, now)
+  claim if due >= now { plain_holding(due, now) < next_lap }
+}
+
+pub proof fn next_lap_opens_at_the_wrap(bucket: Bucket, now: Tick) {
+  about plain_opens_in(bucket, now)
+  claim if bucket == next_lap { plain_opens_in(bucket, now) == (1 << 32) - Int(now) }
+}
 
 pub proof fn opens_in_time(due: Tick, now: Tick) {
   about plain_holding(due, now)

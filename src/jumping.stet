@@ -1,8 +1,8 @@
 // The proof that a jump gives the same firings as ticking. The command doesn't call any of this.
 //
 // Take two wheels that are alike, and let one jump while the other ticks. They give the same next
-// firing, and are alike afterward. Starting or canceling the same timer keeps them alike too. So
-// the same goes for every later firing, whatever is attached to them.
+// firing, and are alike afterward. Starting, postponing or canceling the same timer keeps them
+// alike too. So the same goes for every later firing, whatever is attached to them.
 
 import ./buckets { ticks_until }
 import ./ticks { Firing, Span, Tick, TimerId }
@@ -64,6 +64,15 @@ pub fn start_on_both(edit a: Wheel, edit b: Wheel, timer: TimerId, delay: Span, 
 
   a.start(timer, delay, period)
   b.start(timer, delay, period)
+}
+
+pub fn postpone_on_both(edit a: Wheel, edit b: Wheel, timer: TimerId, delay: Span) {
+  proved require are_alike(a, b) and timer < a.timer_count()
+
+  claim are_alike(a, b) and a.has_postponed(old a, timer, delay)
+
+  a.postpone(timer, delay)
+  b.postpone(timer, delay)
 }
 
 pub fn cancel_on_both(edit a: Wheel, edit b: Wheel, timer: TimerId) {

@@ -7,6 +7,10 @@ test "a wheel that ticks keeps up with one that jumps, across a wrap" {
     expect jumped == firing and ticked == firing
   }
 
+  postpone_on_both(edit jumping, edit ticking, 0, 7)
+  postponed = Firing { timer: 0, tick: 191 }
+  expect jump_and_tick(edit jumping, edit ticking, 500) == (postponed, postponed)
+
   cancel_on_both(edit jumping, edit ticking, 0)
   expect jump_and_tick(edit jumping, edit ticking, 500) == (none, none)
 }

@@ -110,7 +110,16 @@ pub fn Queues.first(self, bucket: Bucket) -> TimerId? {
   @firsts[bucket]
 }
 
-pub fn Queues.last(self, bucket: Bucket) -> TimerId? { @lasts[bucket] }
+pub fn Queues.last(self, bucket: Bucket) -> TimerId? {
+  claim if result is some(last) { last < @timer_count() and @bucket_of(last) == bucket }
+  claim every timer in 0..@timer_count() {
+    if @bucket_of(timer) == bucket {
+      result is some(last) and (last == timer or @turn(timer) < @turn(last))
+    }
+  }
+
+  @lasts[bucket]
+}
 
 // The bucket's timers, from first to last.
 pub fn Queues.timers_in(self, bucket: Bucket) -> List<TimerId> {

@@ -9,7 +9,15 @@ import ./ticks { Firing, PendingTimer, Span, Tick, TimerId }
 // The timer is due when the counter shows `due`, having wrapped `wraps` more times.
 type Setting { wraps: Int = 0, due: Tick, period: Span? }
 
+spec fn Setting.wait(self, now: Tick) -> Int { @wraps * (1 << 32) + @due - now }
+
+spec fn Setting.plain_bucket(self, now: Tick) -> Int {
+  if @wraps > 0 { buckets.next_lap } else { buckets.plain_holding(@due, now) }
+}
+
 fn Setting.bucket(self, now: Tick) -> Bucket {
+  claim result == @plain_bucket(now)
+
   if @wraps > 0 { buckets.next_lap } else { buckets.holding(@due, now) }
 }
 
@@ -29,12 +37,15 @@ pub type Wheel {
   claim are_in_their_buckets(@queues, @settings, @serving)
   claim are_in_start_order(@queues, @starts)
 
+  // So no amount of postponing can overflow a count of wraps before the count of steps.
+  claim every timer in 0..@settings.size { 0 <= @settings[timer].wraps <= @steps }
+
 spec fn are_in_their_buckets(queues: Queues, settings: [Setting], now: Tick) -> Bool {
   require queues.timer_count() == settings.size
 
   every timer in 0..settings.size {
     if queues.bucket_of(timer) is some(bucket) {
-      bucket == buckets.plain_holding(settings[timer].due, now)
+      bucket == settings[timer].plain_bucket(now) and settings[timer].wait(now) >= 0
     }
   }
 }
@@ -63,7 +74,7 @@ pub spec fn Wheel.is_pending(self, timer: TimerId) -> Bool {
 pub spec fn Wheel.wait(self, timer: TimerId) -> Int {
   require timer < @timer_count()
 
-  ticks_until(@settings[timer].due, @serving)
+  @settings[timer].wait(@serving)
 }
 
 pub spec fn Wheel.period(self, timer: TimerId) -> Span? {
@@ -237,11 +248,31 @@ pub fn Wheel.start(edit self, timer: TimerId, delay: Span, period: Span?) {
 pub fn Wheel.postpone(edit self, timer: TimerId, delay: Span) {
   proved require timer < @timer_count()
 
+  claim @has_postponed(old self, timer, delay)
+  claim @serving == old @serving and @follows(old self, exception: timer)
+  claim @steps == old @steps + if (old self).is_pending(timer) { 2 } else { 0 }
+  claim never panics except [too_many_steps]
+  claim terminates
+
+  // No timer is brought back, lost, made earlier or given another period.
+  claim every id in 0..@timer_count() {
+    @is_pending(id) == (old self).is_pending(id)
+      and if @is_pending(id) {
+        @wait(id) >= (old self).wait(id) and @period(id) == (old self).period(id)
+      }
+  }
+
   if @queues.bucket_of(timer) is not none { @set_from(timer, @settings[timer], delay) }
 }
 
 // Gives a timer the setting that's `delay` ticks later than `from`.
 fn Wheel.set_from(edit self, timer: TimerId, from: Setting, delay: Span) {
+  proved require timer < @timer_count()
+  proved require 0 <= from.wraps <= @steps and from.wait(@serving) >= 0
+
+  claim @has_just_set(timer, from.wait(@serving) + delay, from.period)
+  claim @serving == old @serving and @follows(old self, exception: timer)
+
   @cancel(timer)
   add_steps(edit @steps, 1)
   due = from.due +% delay
@@ -275,7 +306,7 @@ pub spec fn Wheel.is_ahead(self, timer: TimerId, other: TimerId) -> Bool {
 pub fn Wheel.pending(self) -> List<PendingTimer> {
   claim every entry in result {
     @is_pending(entry.timer)
-      and ticks_until(entry.due, @serving) == @wait(entry.timer)
+      and ticks_until(entry.due, @serving) + entry.laps * (1 << 32) == @wait(entry.timer)
       and entry.period == @period(entry.timer)
   }
 
@@ -383,6 +414,9 @@ fn Wheel.fire_first(edit self, bucket: Bucket) -> Firing {
 fn Wheel.cascade(edit self, bucket: Bucket) {
   proved require @queues.lowest_occupied() == bucket and not buckets.is_finest(bucket)
 
+  // From a reading of 0, the next lap's bucket is a whole lap away, which no one move can reach.
+  proved require buckets.plain_opens_in(bucket, @serving) < 1 << 32
+
   claim ticks_until(@serving, old @serving) == buckets.plain_opens_in(bucket, old @serving)
   claim @follows(old self, exception: none)
   claim never panics except [too_many_steps]
@@ -391,30 +425,44 @@ fn Wheel.cascade(edit self, bucket: Bucket) {
   @serving +%= u32(buckets.opens_in(bucket, @serving))
   last = @queues.last(bucket)
   var timers = 0
+
+  // The bucket's timers that had this turn or a later one have yet to move.
+  spec var next_turn = @queues.turn(@queues.first(bucket) else 0)
   while @queues.first(bucket) is some(timer) {
     invariant @queues.timer_count() == @settings.size
     invariant every id in 0..@settings.size {
-      if (old @queues).bucket_of(id) == bucket {
-        @queues.bucket_of(id) == bucket
-          or @queues.bucket_of(id) == buckets.plain_holding(@settings[id].due, @serving)
+      0 <= @settings[id].wraps <= @steps and @settings[id].period == (old @settings)[id].period
+    }
+
+    invariant every id in 0..@settings.size {
+      if (old @queues).bucket_of(id) == bucket and (old @queues).turn(id) < next_turn {
+        @queues.bucket_of(id) == @settings[id].plain_bucket(@serving)
+          and @settings[id].wait(@serving) >= 0
+          and @settings[id].wait(@serving)
+            == (old self).wait(id) - ticks_until(@serving, old @serving)
       } else {
         @queues.bucket_of(id) == (old @queues).bucket_of(id)
+          and @queues.turn(id) == (old @queues).turn(id)
+          and @settings[id] == (old @settings)[id]
       }
     }
 
-    invariant are_in_start_order(@queues, @starts)
+    // Those that have moved are in the order they were in, and behind those that haven't.
     invariant every moved in 0..@settings.size {
-      every left in 0..@settings.size {
-        if @queues.bucket_of(moved) is some(finer)
-            and finer < bucket
-            and @queues.bucket_of(left) == bucket {
-          @starts.turns[moved] < @starts.turns[left]
+      every other in 0..@settings.size {
+        if (old @queues).bucket_of(moved) == bucket
+            and (old @queues).bucket_of(other) == bucket
+            and (old @queues).turn(moved) < next_turn
+            and not ((old @queues).turn(moved) <= (old @queues).turn(other) < next_turn) {
+          @queues.turn(other) < @queues.turn(moved)
         }
       }
     }
 
-    decreases @queues.size_of(bucket)
+    invariant last is some(id) and (old @queues).turn(id) >= next_turn
+    decreases (old @queues).turn(last else 0) - next_turn
 
+    spec next_turn = @queues.turn(timer) + 1
     @queues.remove(timer)
     if bucket == buckets.next_lap { @settings[timer].wraps -= 1 }
     @queues.push(@settings[timer].bucket(@serving), timer)
