@@ -43,6 +43,8 @@ order they were set: each one's name, deadline and period. Here the list has los
       the wheel has a, due at counter 777
     They agreed on 0 firings before that.
 
+A deadline that's a lap of the counter or more away is shown as in "due at counter 777 plus 2 laps".
+
 The exit code is 0 if they agree, 1 at a mismatch, 2 if the script or the command line is wrong or
 can't be read, 3 if output was lost, 4 if they agree but the wheel went over budget, and 101 if the
 C module crashes or its counter goes wrong. With 101, the firings traced so far are printed with no
@@ -128,12 +130,16 @@ goes on as usual, since a recording may cancel a timer from before it began.
 
 ## What's proved
 Of the wheel, whatever the counter reads, across its wrap too:
-- A timer fires exactly when its delay or period has passed. None is early, late or lost.
+- A timer fires exactly when its delay or period, and any postponements, have passed. None is early,
+  late or lost, even if that's many laps of the counter away.
 - A canceled timer doesn't fire unless it's set again, and a restarted one forgets its old deadline.
+- Postponing a pending timer makes it due just that much later, counts as setting it, and takes two
+  steps. Postponing any other takes none. It never brings a timer back or loses one, and never
+  changes a period or another timer's deadline.
 - Timers that are due on the same tick fire in the order they were set.
 - A jump gives the same next firing as advancing one tick at a time, and leaves the same timers
-  pending in the same order, whatever is started or canceled between firings. That's for a move of
-  less than a lap of the counter. A run splits a longer jump into such moves.
+  pending in the same order, whatever is started, postponed or canceled between firings. That's for
+  a move of less than a lap of the counter. A run splits a longer jump into such moves.
 - Its listing of the pending timers has each of them once and no other, with its deadline and
   period, in the order they're due, and ties in the order they were set. Listing changes nothing.
 - Every call ends, and none panics, unless memory runs out or the count of steps passes 2^63 - 1.
@@ -142,8 +148,8 @@ Of the wheel, whatever the counter reads, across its wrap too:
 Of a run, from the point where the script has been read:
 - The lines are obeyed in order, and only a mismatch leaves any out. A `tick` or a `jump` asks the
   counter to move by exactly its count, and a `tick` does so one tick at a time.
-- Both sides are given each `start`, `repeat` and `cancel`, with its delay or period, and none that
-  the script didn't ask for.
+- Both sides are given each `start`, `repeat`, `postpone` and `cancel`, with its number of ticks,
+  and none that the script didn't ask for.
 - A timer keeps every operation that's attached to it. Each firing performs them all, in order,
   before either side is asked for another.
 - After each move of the counter, both sides are asked for firings until neither has any left, and
@@ -168,8 +174,8 @@ These proofs stop at the calls into C and at the printing, so they don't show th
 or can't crash.
 
 ## What's only tested
-- The C module, which runs in a sandboxed process of its own. That includes listing its pending
-  timers, and counting no steps for it.
+- The C module, which runs in a sandboxed process of its own. That includes how it postpones a
+  timer, and that it lists its pending timers without counting a step.
 - The warnings, and naming the place where the C module failed.
 - That a script's text is read as the right commands, and that a run starts from its `counter`.
 - The trace, the report's words, its counts of firings and steps, the exit code after an error, and
