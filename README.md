@@ -129,6 +129,9 @@ goes on as usual, since a recording may cancel a timer from before it began.
     understudy: line 2: warning: nothing starts idel
 
 ## What's proved
+A lap of the counter is 2^32 ticks. A move of the counter is one tick of a `tick`, or up to
+2,147,483,647 ticks of a `jump`.
+
 Of the wheel, whatever the counter reads, across its wrap too:
 - A timer fires exactly when its delay or period, and any postponements, have passed. None is early,
   late or lost, even if that's many laps of the counter away.
@@ -136,10 +139,11 @@ Of the wheel, whatever the counter reads, across its wrap too:
 - Postponing a pending timer makes it due just that much later, counts as setting it, and takes two
   steps. Postponing any other takes none. It never brings a timer back or loses one, and never
   changes a period or another timer's deadline.
-- Timers that are due on the same tick fire in the order they were set.
-- A jump gives the same next firing as advancing one tick at a time, and leaves the same timers
-  pending in the same order, whatever is started, postponed or canceled between firings. That's for
-  a move of less than a lap of the counter. A run splits a longer jump into such moves.
+- Timers that are due on the same tick fire in the order they were set. A repeating timer is set
+  again each time it fires.
+- Each move of a jump gives the same firings as advancing one tick at a time, and leaves the same
+  timers pending in the same order, whatever is started, postponed or canceled between firings. It
+  can take fewer steps, so a budget that's met with `jump` may not be with `tick`.
 - Its listing of the pending timers has each of them once and no other, with its deadline and
   period, in the order they're due, and ties in the order they were set. Listing changes nothing.
 - Every call ends, and none panics, unless memory runs out or the count of steps passes 2^63 - 1.
@@ -153,10 +157,10 @@ Of a run, from the point where the script has been read:
 - A timer keeps every operation that's attached to it. Each firing performs them all, in order,
   before either side is asked for another.
 - After each move of the counter, both sides are asked for firings until neither has any left, and
-  each pair of answers is compared. However the timers restart one another, there are only so many.
+  each pair of answers is compared. Timers that restart one another can't keep that going forever.
 - The run finds a mismatch in the firings if and only if two answers differ, and goes no further.
-  It gives that line, and the counter's reading at the earliest tick of the move on which either
-  side says that it fired, or at the move's end if neither names one of its ticks.
+  It gives that line, and the counter's reading at the earliest tick of the move that either answer
+  names. If neither names a tick of the move, it gives the reading at the move's end.
 - Otherwise both sides list their pending timers after the last line. The run agrees if and only if
   the two listings are the same, and else gives the first pair that differs. To compare them, it
   asks for no firing, performs no operation and doesn't move the counter.
@@ -164,18 +168,22 @@ Of a run, from the point where the script has been read:
 All of that holds whether or not ticks are measured. Of measuring them:
 - A run that agrees is measured if it's asked for worst ticks or has a `budget` line.
 - The wheel's ticks add up to its total, and no tick is counted twice.
-- A run that agrees and prints its report gives exit code 0 if none of those ticks took more steps
-  than its budget, and otherwise 4.
-- Among the ticks that were measured for a side, the worst are the costliest that took a step, with
-  ties earliest first. The count of those over budget is exact, and the first is the earliest.
-- Giving each step to the right tick, and each tick the right budget, is only tested.
+- A run that agrees and prints its report gives exit code 0 if none of the wheel's ticks was
+  measured at more steps than its budget, and otherwise 4.
+- A side's worst ticks are the costliest that were measured, with ties earliest first. A tick that
+  took no step is never among them.
+- Every tick that was measured as over budget is counted, and the first is the earliest.
+
+The measurements themselves are only tested: that every step is counted and given to the right tick,
+and that each tick gets the right budget. So is showing as many ticks as `--worst` asks for.
 
 These proofs stop at the calls into C and at the printing, so they don't show that a whole run ends
 or can't crash.
 
 ## What's only tested
 - The C module, which runs in a sandboxed process of its own. That includes how it postpones a
-  timer, and that it lists its pending timers without counting a step.
+  timer, and that it lists its pending timers without counting a step. Within a jump, the list's
+  firings are dated by its own deadlines, so use `tick` to check that it notices them on time.
 - The warnings, and naming the place where the C module failed.
 - That a script's text is read as the right commands, and that a run starts from its `counter`.
 - The trace, the report's words, its counts of firings and steps, the exit code after an error, and
