@@ -533,3 +533,34 @@ test "the messages that say what a line may be have postpone" with scenarios {
     for line in ["delay a 1", "on a delay a 1"] { expect traced(line).stderr.contains("postpone") }
   })
 }
+
+test "a # within a word is refused, and doesn't cut a name short" with scenarios {
+  message = "a # can't be part of a word, so put a space before a comment"
+  with_tool(() => {
+    for line in ["cancel conn#2", "cancel b# note", "tick 10#0", "on a start b 3# retry"] {
+      expect traced("start conn 5; {line}; tick 5")
+        == CommandResult { exit_code: 2, stderr: "understudy: line 2: {message}\n" }
+    }
+
+    expect traced("start a 5; budget 9; on a start b 3# retry")
+      == CommandResult { exit_code: 2, stderr: "understudy: line 3: {message}\n" }
+  })
+}
+
+test "a comment can start a line or follow a space or a tab, and can hold a #" with scenarios {
+  lines = "#conn#1 \u{2800}\u{fff9}; start \u{2801} 5 #was conn#2; start b 7\t# \u{13430}; "
+    + "cancel b #; tick 9"
+  expected = CommandResult {
+    stdout: """
+      tick 5 (counter 5): \u{2801}
+      The list and the wheel agree on 1 firing in 9 ticks.
+      Steps of work: list 10, wheel 9, saved 1 (10.0%).
+
+      """,
+  }
+
+  with_tool(() => {
+    expect traced(lines) == expected
+    expect traced("\u{feff}{lines}") == expected
+  })
+}
