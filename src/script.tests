@@ -167,3 +167,60 @@ test "no way of ending a line hides the next one" {
   expect_same_or_refused(lines.join(ending), plain)
   expect_same_or_refused(lines[..at].join("\n") + ending + lines[at..].join("\n"), plain)
 }
+
+// What a reader takes a line's words to be: those before the first one that starts with a #.
+fn shown_words(line: Str) -> List<Str> {
+  words = line.split_in(ascii_set(" \t")).filter(word => not word.is_empty())
+  copy words[..words.find_where(word => word.starts_with("#")) else words.size]
+}
+
+const every_kind_of_line: List<Text> = [
+  "",
+  "counter 15",
+  "start ab 15",
+  "repeat ab 15",
+  "postpone ab 15",
+  "cancel ab",
+  "on ab start cd 15",
+  "on ab cancel cd",
+  "tick",
+  "tick 15",
+  "jump 15",
+  "budget 15",
+  "budget none",
+]
+
+test "whatever is typed into a line, it's refused or acts on just the timers that it names" {
+  line = each(every_kind_of_line) + each("", " # ef")
+  for at in 0..=line.size {
+    for byte in u8(0)..128 {
+      if byte == '\n' { continue }
+      text = "{line[..at]}{Char(byte)}{line[at..]}"
+      script = parse("{text}\n") catch _ { continue }
+      named: List<Text> = match shown_words(text.trim_suffix("\r")) {
+        ["on", name, _, other, ..] => [name, other]
+        ["start" | "repeat" | "postpone" | "cancel", name, ..] => [name]
+        else => []
+      }
+
+      expect script.names == named
+    }
+  }
+}
+
+test "a # is in a comment or is refused, and a comment changes nothing" {
+  line = each(every_kind_of_line)
+  for added in ["#", " #", "\t#", "# ", "##", " ##", "# #", " #a#", "a#"] {
+    for at in 0..=line.size {
+      text = "{line[..at]}{added}{line[at..]}"
+      bare = shown_words(text).join(" ")
+      if bare.has('#') {
+        expect problem_in(text)?.message
+          == "a # can't be part of a word, so put a space before a comment"
+      } else {
+        expect problem_in(text) == problem_in(bare)
+        if problem_in(bare) is none { expect parse(text) == parse(bare) }
+      }
+    }
+  }
+}
