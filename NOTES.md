@@ -20,6 +20,7 @@ None.
 10. Measuring ticks never changes a firing, the verdict on agreement, or the totals.
 11. A `postpone` never brings back a timer that isn't pending.
 12. A `postpone` never changes a period, or another timer's deadline.
+13. A line never acts on a timer other than the one that it names.
 
 ## Other rules
 - The C counter is the only clock. The wheel is given its readings, and copes with the wrap as the
@@ -59,5 +60,7 @@ None.
 - Names are compared byte for byte, so `a` and `A` are different timers.
 - If the list fires a timer that isn't in the script, that's reported as a mismatch.
 - Lines end with LF or CR LF. Any other line break is refused, even in a comment.
+- A script may begin with a byte order mark, and a comment may follow that at once.
+- A `#` within a word is reported ahead of any other mistake in its line but a wrong line break.
 - A script is UTF-8. A name can't have `#`, a character that's unsafe to print, or one that can't be
   seen, such as a no-break space, a zero-width joiner or an emoji's variation selector.

@@ -99,7 +99,10 @@ tick 0 is never judged. Neither report is printed at a mismatch, or if the C mod
 Measuring ticks can make a run take twice as long, since it keeps asking the C module for its steps.
 
 ## Scripts
-A script has one command on each line, and `#` starts a comment. A name is any one word.
+A script has one command on each line. A `#` starts a comment at the start of a line, or after a
+space or a tab. Any other that's outside a comment is refused, as in `cancel conn#2` or `tick 10#0`.
+
+A name is any one word.
 
 | Command | What it does |
 |-|-|

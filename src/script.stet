@@ -64,6 +64,7 @@ pub table Problem | message: Str {
   bad_jump        | "expected jump COUNT"
   bad_budget      | "expected budget STEPS, from 1 to 2147483647, or budget none"
   bad_name        | "a name can't have a control character, an invisible one or a special space"
+  hash_in_word    | "a # can't be part of a word, so put a space before a comment"
   bad_line_ending | "a line has to end with LF or CR LF"
   too_long        | "the script runs for more than 9223372036854775807 ticks"
 }
@@ -100,7 +101,12 @@ pub fn parse(text: Str) -> Script {
 fn words_of(line: Str) -> List<Str> {
   // An editor may show what follows another kind of break as a line, which a comment would hide.
   if line.chars.any(char => is_line_break(char)) { fail Problem.bad_line_ending }
-  (code, _) = line.cut('#')
+
+  (code, comment) = line.cut('#')
+  if comment is not none and code.bytes.last() is some(before) and before is not ' ' | '\t' {
+    fail Problem.hash_in_word
+  }
+
   code.words().list()
 }
 

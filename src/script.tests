@@ -111,9 +111,14 @@ test "names that are nearly the same are different timers" {
 }
 
 test "a name with a no-break space after it isn't taken for another timer" {
-  expect parse("start a 1\ncancel a\u{a0}# Pasted from a web page\ntick") fails Mistake {
+  expect parse("start a 1\ncancel a\u{a0} # Pasted from a web page\ntick") fails Mistake {
     line_number: 2,
     problem: :bad_name,
+  }
+
+  expect parse("start a 1\ncancel a\u{a0}# Pasted from a web page\ntick") fails Mistake {
+    line_number: 2,
+    problem: :hash_in_word,
   }
 }
 
@@ -149,7 +154,7 @@ fn expect_same_or_refused(text: Str, plain: Str) {
 }
 
 test "a character that can't be seen, put anywhere, is refused or changes nothing" {
-  plain = "counter 7\nstart a 1\nrepeat b 2\non a cancel b# c\ncancel a\ntick 3\njump 4"
+  plain = "counter 7\nstart a 1\nrepeat b 2\non a cancel b # c\ncancel a\ntick 3\njump 4"
   (low, high) = each(unseen_ranges)
   for code in low..=high {
     unseen = Char.of(u32(code)) else panic("the ranges have no surrogates")
