@@ -564,3 +564,54 @@ test "a comment can start a line or follow a space or a tab, and can hold a #" w
     expect traced("\u{feff}{lines}") == expected
   })
 }
+
+test "a budget that judges no tick gets a warning, and the run goes on" with scenarios {
+  with_tool(() => {
+    expect run_lines("", "start a 1; start b 1; tick 5; budget 1") == CommandResult {
+      stdout: """
+        The list and the wheel agree on 2 firings in 5 ticks.
+        Steps of work: list 7, wheel 6, saved 1 (14.2%).
+        Ticks over budget: list 0, wheel 0.
+
+        """,
+      stderr: "understudy: line 4: warning: this budget judges no tick\n",
+    }
+
+    lines = "start a 3; start b 3; budget 100; tick 0; jump 0; budget 2; jump 5; budget none"
+    expect run_lines("", lines) == CommandResult {
+      exit_code: 4,
+      stdout: """
+        The list and the wheel agree on 2 firings in 5 ticks.
+        Steps of work: list 7, wheel 6, saved 1 (14.2%).
+        Ticks over budget: list 1, wheel 1.
+        The wheel was first over at tick 3 (counter 3), during line 7: 4 steps against 2.
+
+        """,
+      stderr: "understudy: line 3: warning: this budget judges no tick\n",
+    }
+  })
+}
+
+test "warnings of budgets follow those of names, and a refused script gets none" with scenarios {
+  lines = "budget 1; budget 1; # A comment; cancel idel; budget none"
+  with_tool(() => {
+    expect run_lines("", lines).stderr.lines() == [
+      "understudy: line 4: warning: nothing starts idel",
+      "understudy: line 1: warning: this budget judges no tick",
+      "understudy: line 2: warning: this budget judges no tick",
+    ]
+
+    expect run_lines("", "{lines}; cancel")
+      == CommandResult { exit_code: 2, stderr: "understudy: line 6: expected cancel NAME\n" }
+  })
+}
+
+test "a budget's warning comes before the run, so a mismatch doesn't change it" with scenarios {
+  Legacy.next_firing.answer_next(Firing { timer: 0, tick: 1 })
+
+  with_tool(() => {
+    ran = run_lines("", "start a 5; tick; budget 9; tick; budget 9")
+    expect ran.exit_code == 1
+    expect ran.stderr == "understudy: line 5: warning: this budget judges no tick\n"
+  })
+}
