@@ -615,3 +615,39 @@ test "a budget's warning comes before the run, so a mismatch doesn't change it" 
     expect ran.stderr == "understudy: line 5: warning: this budget judges no tick\n"
   })
 }
+
+table SampleLine | text: Str          | ticks: Int {
+  tight_budget   | "budget 1"         | 0
+  loose_budget   | "budget 9"         | 0
+  no_budget      | "budget none"      | 0
+  tick           | "tick"             | 1
+  jump           | "jump 3"           | 3
+  empty_tick     | "tick 0"           | 0
+  empty_jump     | "jump 0"           | 0
+  start          | "start a 1"        | 0
+  attach         | "on a start a 2"   | 0
+  comment        | "# budget 1, tick" | 0
+}
+
+type SampleLines = List<SampleLine> where it.size <= 16
+
+test "each budget is in force on some tick or gets a warning, and never both" (lines: SampleLines)
+    with scenarios {
+  var in_force: Int? = none, judges = List<Int?>()  // The line whose budget each tick has.
+  for index, line in lines {
+    if line.text.starts_with("budget") { in_force = index + 1 }
+    for _ in 0..line.ticks { judges.push(in_force) }
+  }
+
+  var expected = ""
+  for index, line in lines {
+    if line is :tight_budget | :loose_budget and not judges.has(index + 1) {
+      expected.add("understudy: line {index + 1}: warning: this budget judges no tick\n")
+    }
+  }
+
+  script_text = lines.map(line => line.text).join("\n")
+  with_tool(() => {
+    expect run_command("", input: script_text).stderr == expected
+  })
+}
