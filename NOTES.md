@@ -21,6 +21,7 @@ None.
 11. A `postpone` never brings back a timer that isn't pending.
 12. A `postpone` never changes a period, or another timer's deadline.
 13. A line never acts on a timer other than the one that it names.
+14. Every `budget STEPS` line either is in force on some tick of the script or gets a warning.
 
 ## Other rules
 - The C counter is the only clock. The wheel is given its readings, and copes with the wrap as the
@@ -53,6 +54,8 @@ None.
 - `tick 0` and `jump 0` reach no new tick, so they don't bring a new budget into force.
 - A script whose only budget is `budget none`, or comes after the last tick, still gets the line of
   ticks over budget.
+- The warnings of budgets that judge no tick are in line order, and `budget none` never gets one.
+  They go by the script alone, so a run that's cut short, as by a mismatch, has the same ones.
 - At the counter's wrap, the timers that were waiting for it are cascaded, however soon they're due.
   One that's due after a later wrap is cascaded at each wrap on the way, for the usual two steps.
 - A run with neither `--worst` nor a `budget` measures no ticks. With them, a jump still skips idle

@@ -89,6 +89,12 @@ Going over doesn't stop the run, and only the wheel's ticks change the exit code
 the budget is fine. A whole tick is judged by the budget in force when the clock reached it, so
 tick 0 is never judged. Neither report is printed at a mismatch, or if the C module fails.
 
+A `budget STEPS` line gets a warning on standard error if the clock doesn't move between it and the
+next `budget` line, or the script's end. These warnings come before the run, after those about
+names, and change neither the output nor the exit code.
+
+    understudy: line 4: warning: this budget judges no tick
+
 | These steps | Belong to |
 |-|-|
 | A `start`, `repeat`, `postpone` or `cancel` line | The tick that the clock has reached |
@@ -180,6 +186,9 @@ All of that holds whether or not ticks are measured. Of measuring them:
 The measurements themselves are only tested: that every step is counted and given to the right tick,
 and that each tick gets the right budget. So is showing as many ticks as `--worst` asks for.
 
+Of a script that has been read, a `budget STEPS` line is picked out for a warning if and only if no
+line moves the clock while it's the latest `budget`.
+
 These proofs stop at the calls into C and at the printing, so they don't show that a whole run ends
 or can't crash.
 
@@ -187,7 +196,8 @@ or can't crash.
 - The C module, which runs in a sandboxed process of its own. That includes how it postpones a
   timer, and that it lists its pending timers without counting a step. Within a jump, the list's
   firings are dated by its own deadlines, so use `tick` to check that it notices them on time.
-- The warnings, and naming the place where the C module failed.
+- The warnings about names, the printing and order of all warnings, and naming the place where the
+  C module failed.
 - That a script's text is read as the right commands, and that a run starts from its `counter`.
 - The trace, the report's words, its counts of firings and steps, the exit code after an error, and
   turning a reading into the number of ticks since the script began.

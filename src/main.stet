@@ -15,6 +15,7 @@ import ./progress { Progress }
 import ./report
 import ./script { Script }
 import ./unstarted
+import ./unused_budgets
 
 type WorstCount = Int where 1 <= it <= 1000
 
@@ -52,6 +53,12 @@ fn warn_of_unstarted(parsed: Script) {
   }
 }
 
+fn warn_of_unused_budgets(parsed: Script) {
+  for line_number in unused_budgets.find(parsed.lines) {
+    io.print_error("understudy: line {line_number}: warning: this budget judges no tick")
+  }
+}
+
 fn exit_code_for(outcome: Outcome) -> u8 {
   claim result
     == if outcome.verdict is not :agree(_) { 1 } else if outcome.keeps_to_budget() { 0 } else { 4 }
@@ -77,6 +84,7 @@ fn run(options: Options) -> u8 {
 
   parsed = read_script(options.file)
   warn_of_unstarted(parsed)
+  warn_of_unused_budgets(parsed)
 
   var exit_code: u8 = 1
   io.with_stdout(print => {
