@@ -34,9 +34,26 @@ printf 'start \377 1\n' > latin1
 expect_exit 2 "$PROGRAM" latin1
 expect_text err "isn't UTF-8"
 
+# A run that's interrupted keeps its trace, and gives no verdict.
+printf 'start a 1\ntick\ntick 6000000000\n' > endless
+expect_exit 124 timeout -s INT -k 10 2 "$PROGRAM" --trace endless
+echo 'tick 1 (counter 1): a' | diff - out
+
+# A reader that goes away ends the run quietly, as SIGPIPE does.
+printf 'repeat a 1\njump 1000000\n' > long
+expect_exit 0 env --default-signal=PIPE \
+  sh -c '{ "$PROGRAM" --trace long; echo $? > code; } | head -n 1'
+echo 141 | diff - code
+diff /dev/null err
+
 if [ -w /dev/full ]; then
   expect_exit 3 sh -c '"$PROGRAM" handshake.timers > /dev/full'
   expect_text err 'the output is incomplete'
+
+  for script in handshake.timers long; do
+    expect_exit 3 sh -c '"$PROGRAM" --trace "$0" > /dev/full' "$script"
+    expect_text err 'the output is incomplete'
+  done
 
   printf 'budget 1\nstart a 1\ntick\n' > over
   expect_exit 4 "$PROGRAM" over
