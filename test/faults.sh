@@ -40,6 +40,27 @@ END
 insert_after src/legacy.c '#include "timer_list.h"' <<'END'
 #define free(self) (sizeof *(self) == sizeof(tick_t) && *(tick_t *)(self) == 711 ? abort() : free(self))
 END
+
+# If the counter starts at 8000 + N, the Nth call into C after that says so, and hangs for a minute.
+insert_after src/legacy.c '#include "stet.h"' <<'END'
+#include <stdio.h>
+#include <unistd.h>
+static long calls_left, firings;
+static void count_call(void) {
+  if (--calls_left != 0) return;
+  fprintf(stderr, "hung after firings: %ld\n", firings);
+  sleep(60);
+}
+END
+insert_after src/legacy.c 'self->counter.now = reading;' <<'END'
+  calls_left = (long)reading - 8000;
+END
+insert_after src/legacy.c 'if (!fired) return' <<'END'
+  firings++;
+END
+sed -E 's/^static .*legacy_(Counter|TimerList)_[^{]*\{/& count_call();/' src/legacy.c > edited
+mv edited src/legacy.c
+
 insert_after src/wheel.stet 'due = from.due +% delay' <<'END'
   if delay == 712 { panic("a fault in the wheel") }
 END
@@ -107,6 +128,53 @@ expect_failure 'start a 701; jump 711; tick' 'during line 2' ''
 # A trace that's longer than any buffer is still whole.
 run 101 'repeat b 1; jump 20000; start a 704'
 [ "$(wc -l < out)" -eq 20000 ]
+
+# This run makes every kind of call into C. Whichever one hangs, all the firings before it are in a
+# file or a pipe a second later, and stopping the run then adds nothing.
+busy='budget 99; repeat a 1; start b 9; on a postpone b 1; tick; jump 2; cancel b'
+call_count=26
+run 0 "counter $((8000 + call_count + 1)); $busy"
+if grep 'hung after' err; then echo "the run makes over $call_count calls"; exit 1; fi
+
+expect_trace_at_hang() (
+  mkdir "$1-$2"
+  cd "$1-$2"
+  echo "counter $((8000 + $2)); $busy" | tr ';' '\n' > script
+  if [ "$1" = pipe ]; then
+    mkfifo output
+    cat output > out &
+  else
+    ln -s out output
+  fi
+
+  : > err
+  ../faulty --trace script > output 2> err &
+  program=$!
+  for _ in $(seq 150); do grep -q 'hung after' err && break; sleep 0.2; done
+  sleep 1
+  cp out before_stop
+  kill "$program"
+  wait
+
+  firings=$(sed -n 's/.*hung after firings: //p' err)
+  [ -n "$firings" ] || { echo "call $2 didn't hang: $(cat err)"; exit 1; }
+  for tick in $(seq "$firings"); do
+    echo "tick $tick (counter $((8000 + $2 + tick))): a"
+  done > expected
+  diff expected before_stop && diff expected out || { echo "in a $1, at call $2"; exit 1; }
+)
+
+for kind in file pipe; do
+  checks=
+  for call in $(seq "$call_count"); do
+    expect_trace_at_hang "$kind" "$call" > "$kind-$call.log" 2>&1 &
+    checks="$checks $!"
+  done
+
+  has_failed=false
+  for check in $checks; do wait "$check" || has_failed=true; done
+  if $has_failed; then cat "$kind"-*.log; exit 1; fi
+done
 
 # Takes an exit code, and a script's last lines. Before those, the wheel goes over budget. The run
 # has to end just as it does when nothing is measured.
