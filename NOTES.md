@@ -22,6 +22,8 @@ None.
 12. A `postpone` never changes a period, or another timer's deadline.
 13. A line never acts on a timer other than the one that it names.
 14. Every `budget STEPS` line either is in force on some tick of the script or gets a warning.
+15. Stopping a run never loses a firing that was traced over a second before, unless its reader is
+    behind.
 
 ## Other rules
 - The C counter is the only clock. The wheel is given its readings, and copes with the wrap as the

@@ -53,7 +53,9 @@ the last line":
 
     understudy: the C module failed during line 1
 
-A list that hangs gets no time limit, so the command waits until you stop it.
+A list that hangs gets no time limit, so the command waits until you stop it. A stopped run gives no
+verdict, but keeps its trace: `--trace` writes out each firing as a whole line before the run goes
+on, even to a file or a pipe. A slow reader holds up both.
 
 A tick takes a few microseconds, and so does each 2,147,483,647 ticks of a jump, so use `jump` for
 long stretches.
@@ -199,8 +201,9 @@ or can't crash.
 - The warnings about names, the printing and order of all warnings, and naming the place where the
   C module failed.
 - That a script's text is read as the right commands, and that a run starts from its `counter`.
-- The trace, the report's words, its counts of firings and steps, the exit code after an error, and
-  turning a reading into the number of ticks since the script began.
+- The trace, and that a stopped run keeps it. The report's words, its counts of firings and steps,
+  the exit code after an error, and turning a reading into the number of ticks since the script
+  began.
 - That the list's ticks add up to its total, and that a measured run has the same firings, verdict
   and totals as one that isn't. A tick's counts of firings and cascaded timers, and the line during
   which it went over budget.
@@ -209,8 +212,8 @@ The tests compare whole runs with two plain models whose time never wraps. One p
 time, on short scripts. The other takes delays up to the longest and jumps of several laps, from any
 reading. To test the report of a mismatch, they put a fault in either side partway through such a
 script, and work out from the model where it has to show first. test/faults.sh builds a copy with
-faults in the C itself, such as a lost timer, a late one and a null pointer. A third model works out
-what each tick costs each side, and which budget it has.
+faults in the C itself, such as a lost timer, a late one, a null pointer and a hang. A third model
+works out what each tick costs each side, and which budget it has.
 
 ## What's checked at run time
 Each time the counter moves, its reading has to have moved by just the ticks that were asked for.

@@ -89,7 +89,12 @@ fn run(options: Options) -> u8 {
   var exit_code: u8 = 1
   io.with_stdout(print => {
     outcome = compare.run(parsed, max_worst: options.worst else 0, (at, timer) => {
-      if options.trace { print(report.firing_line(at, parsed.names[timer])) }
+      if options.trace {
+        print(report.firing_line(at, parsed.names[timer]))
+
+        // The next call into C may never return. If the line is lost, the next print fails.
+        _ = Stdout.flush()
+      }
     })
 
     print(report.summary(outcome, parsed.names))
