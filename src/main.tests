@@ -651,3 +651,17 @@ test "each budget is in force on some tick or gets a warning, and never both" (l
     expect run_command("", input: script_text).stderr == expected
   })
 }
+
+test "a name with a format character or a blank Braille cell is refused" with scenarios {
+  message = "a name can't have a control character, an invisible one or a special space"
+  with_tool(() => {
+    for (lines, line_number) in [
+      ("start a 5; start a\u{fff9} 9; cancel a; tick 9", 2),
+      ("start a 5; tick; on a cancel a\u{2800}; tick 9", 3),
+      ("repeat a 5; on \u{13430}a cancel a; jump 9", 2),
+    ] {
+      expect traced(lines)
+        == CommandResult { exit_code: 2, stderr: "understudy: line {line_number}: {message}\n" }
+    }
+  })
+}
