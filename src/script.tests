@@ -122,14 +122,20 @@ test "a name with a no-break space after it isn't taken for another timer" {
   }
 }
 
-// Unicode's White_Space and Default_Ignorable_Code_Point, apart from the tab, LF and the space.
+// Unicode 17's White_Space, Default_Ignorable_Code_Point and category Cf, and the blank Braille
+// cell. The tab, LF and the space are left out.
 const unseen_ranges: List<(Int, Int)> = [
   (0xb, 0xd),
   (0x85, 0x85),
   (0xa0, 0xa0),
   (0xad, 0xad),
   (0x34f, 0x34f),
+  (0x600, 0x605),
   (0x61c, 0x61c),
+  (0x6dd, 0x6dd),
+  (0x70f, 0x70f),
+  (0x890, 0x891),
+  (0x8e2, 0x8e2),
   (0x115f, 0x1160),
   (0x1680, 0x1680),
   (0x17b4, 0x17b5),
@@ -137,12 +143,16 @@ const unseen_ranges: List<(Int, Int)> = [
   (0x2000, 0x200f),
   (0x2028, 0x202f),
   (0x205f, 0x206f),
+  (0x2800, 0x2800),
   (0x3000, 0x3000),
   (0x3164, 0x3164),
   (0xfe00, 0xfe0f),
   (0xfeff, 0xfeff),
   (0xffa0, 0xffa0),
-  (0xfff0, 0xfff8),
+  (0xfff0, 0xfffb),
+  (0x110bd, 0x110bd),
+  (0x110cd, 0x110cd),
+  (0x13430, 0x1343f),
   (0x1bca0, 0x1bca3),
   (0x1d173, 0x1d17a),
   (0xe0000, 0xe0fff),
@@ -161,6 +171,32 @@ test "a character that can't be seen, put anywhere, is refused or changes nothin
     for at in 0..=plain.size {
       expect_same_or_refused("{plain[..at]}{unseen}{plain[at..]}", plain)
     }
+  }
+}
+
+test "a name can have every character but those that are unseen or unsafe to print" {
+  // The controls and the space, and the code points that stand for bytes in a file's name.
+  unsafe_ranges: List<(Int, Int)> = [(0, 0x20), (0x7f, 0x9f), (0x10fe80, 0x10feff)]
+  var is_allowed = List.filled(0x110000, true)
+  for (low, high) in unseen_ranges + unsafe_ranges {
+    for code in low..=high { is_allowed[code] = false }
+  }
+
+  var misjudged = List<Text>()
+  for code, expected in is_allowed {
+    char = Char.of(u32(code)) else continue  // A surrogate can't be in UTF-8.
+    if can_be_in_name(char) != expected { misjudged.push(code.hex(4)) }
+  }
+
+  expect misjudged.join(" ") == ""
+}
+
+test "a comment can have any unseen character but a line break" {
+  (low, high) = each(unseen_ranges)
+  for code in low..=high {
+    unseen = Char.of(u32(code)) else panic("the ranges have no surrogates")
+    if code is 0xb..=0xd | 0x85 | 0x2028 | 0x2029 { continue }
+    expect parse("#{unseen}\ncancel a #{unseen}") == parse("\ncancel a")
   }
 }
 
