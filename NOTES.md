@@ -68,4 +68,5 @@ None.
 - A script may begin with a byte order mark, and a comment may follow that at once.
 - A `#` within a word is reported ahead of any other mistake in its line but a wrong line break.
 - A script is UTF-8. A name can't have `#`, a character that's unsafe to print, or one that can't be
-  seen, such as a no-break space, a zero-width joiner or an emoji's variation selector.
+  seen, such as a no-break space, a zero-width joiner or an emoji's variation selector. Every
+  format character counts as unseen, even one that's drawn, such as the Arabic number sign.

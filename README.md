@@ -110,7 +110,10 @@ Measuring ticks can make a run take twice as long, since it keeps asking the C m
 A script has one command on each line. A `#` starts a comment at the start of a line, or after a
 space or a tab. Any other that's outside a comment is refused, as in `cancel conn#2` or `tick 10#0`.
 
-A name is any one word.
+A name is any one word that has no control character, invisible character or special space. That
+rules out Unicode's format characters (category Cf) and the blank Braille cell, U+2800, though a
+comment may have them. Names that look alike in other ways are different timers, such as a Latin `a`
+and a Cyrillic one, or `é` as one character and as two.
 
 | Command | What it does |
 |-|-|

@@ -170,7 +170,17 @@ fn Parser.id(edit self, name: Str) -> TimerId {
 // Names are printed in the report, so they mustn't be able to drive a terminal. And a character
 // that can't be seen would make two timers of what looks like one name.
 fn can_be_in_name(char: Char) -> Bool {
-  not (char.is_unsafe_to_print() or char.is_space() or unicode.is_default_ignorable(char))
+  not (char.is_unsafe_to_print() or char.is_space() or is_invisible(char))
+}
+
+const blank_braille_cell: Char = '\u{2800}'
+
+fn is_invisible(char: Char) -> Bool {
+  if char is ' '..='~' { return false }  // This saves most names the lookups.
+
+  unicode.is_default_ignorable(char)
+    or unicode.category(char) is :format
+    or char == blank_braille_cell
 }
 
 // Adds the count to the script's total, which a run has to be able to count up to.
