@@ -46,6 +46,28 @@ expect_exit 0 env --default-signal=PIPE \
 echo 141 | diff - code
 diff /dev/null err
 
+# Failures that are the fault of neither the script nor the C module.
+awk 'BEGIN { for (i = 1000000; i > 0; i--) print "start t" i, i }' > million
+expect_exit 102 env STET_MEMORY=100MB "$PROGRAM" million
+expect_text err 'understudy: the work ran out of memory'
+diff /dev/null out
+
+printf 'start a 5\ntick 9\n' > sound
+expect_exit 101 sh -c 'ulimit -f 100; "$PROGRAM" sound'
+expect_text err 'understudy: the C module failed before the first line'
+
+cp "$PROGRAM" without_module
+expect_exit 2 ./without_module sound
+expect_text err 'is missing'
+
+expect_exit 2 env STET_MEMORY=plenty "$PROGRAM" sound
+expect_text err STET_MEMORY
+
+# README.md has a row for each exit code that the tests have seen.
+for code in 0 1 2 3 4 101 102 141; do
+  grep -q "^| $code |" "$(dirname "$0")/../README.md" || { echo "README.md lacks $code"; exit 1; }
+done
+
 if [ -w /dev/full ]; then
   expect_exit 3 sh -c '"$PROGRAM" handshake.timers > /dev/full'
   expect_text err 'the output is incomplete'
