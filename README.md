@@ -45,20 +45,34 @@ order they were set: each one's name, deadline and period. Here the list has los
 
 A deadline that's a lap of the counter or more away is shown as in "due at counter 777 plus 2 laps".
 
-The exit code is 0 if they agree, 1 at a mismatch, 2 if the script or the command line is wrong or
-can't be read, 3 if output was lost, 4 if they agree but the wheel went over budget, and 101 if the
-C module crashes or its counter goes wrong. With 101, the firings traced so far are printed with no
-verdict, and standard error names the place, which may also be "before the first line" or "after
-the last line":
-
-    understudy: the C module failed during line 1
-
 A list that hangs gets no time limit, so the command waits until you stop it. A stopped run gives no
 verdict, but keeps its trace: `--trace` writes out each firing as a whole line before the run goes
 on, even to a file or a pipe. A slow reader holds up both.
 
 A tick takes a few microseconds, and so does each 2,147,483,647 ticks of a jump, so use `jump` for
 long stretches.
+
+## Exit codes
+| Code | What it can mean |
+|-|-|
+| 0 | The list and the wheel agree |
+| 1 | There's a mismatch |
+| 2 | The script or the command line is wrong, or can't be read. Or the command couldn't start, though the script may be fine: the C module's files in main.foreign are missing, too few files may be open, or a setting such as `STET_MEMORY` is invalid |
+| 3 | Output was lost, as to a full disk or a limit on file size |
+| 4 | They agree, but the wheel went over budget |
+| 101 | The C module crashed, or its counter went wrong. Or the module is sound, but its process was killed or ran short of something, such as memory, open files or file size. Or the command has a bug of its own |
+| 102 | The command ran out of memory, as a million `start` lines do under `STET_MEMORY=100MB`. That variable sets its limit, which is otherwise the container's or the machine's |
+| 141 | The output's reader went away, as with `head`. The command ends quietly, by SIGPIPE, or with 3 if that signal is ignored |
+
+With 101 or 102, the firings traced so far are printed with no verdict. If a call into the C module
+failed, standard error names the place, which may also be "before the first line" or "after the last
+line":
+
+    understudy: the C module failed during line 1
+
+That doesn't always mean that the C is at fault, so check your limits too. Under `ulimit -f 100`,
+even `start a 5` gets "the C module failed before the first line". The lines above that then speak
+of too many open files, though the limit is on file size.
 
 ## Worst ticks and budgets
 A server stalls on its worst tick, which a total hides. `--worst N` shows each side's N costliest

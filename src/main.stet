@@ -1,9 +1,7 @@
 // understudy [--trace] [--worst N] [SCRIPT]
 //
-// Exits with 0 if the list and the wheel agree, 1 at a mismatch, 2 if the command line or the
-// script is wrong or can't be read, 3 if output was lost, and 4 if they agree but the wheel went
-// over budget. A crash in the C module, or a wrong reading from its counter, exits with 101 and
-// names its place in the script.
+// Exits with 0 if the list and the wheel agree, 1 at a mismatch, and 4 if they agree but the wheel
+// went over budget. Any other code is a failure, and README.md says what each can mean.
 import cli
 import io
 import runtime
