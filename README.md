@@ -50,7 +50,8 @@ verdict, but keeps its trace: `--trace` writes out each firing as a whole line b
 on, even to a file or a pipe. A slow reader holds up both.
 
 A tick takes a few microseconds, and so does each 2,147,483,647 ticks of a jump, so use `jump` for
-long stretches.
+long stretches. But a jump can't show when the list would have noticed a deadline. So it can hide a
+list that fires early or late, or date its mismatch late. Use `tick` to check the list's timing.
 
 ## Exit codes
 | Code | What it can mean |

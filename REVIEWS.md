@@ -83,3 +83,7 @@ Points 1 to 7 are still open. These are defensible too, but each could hurt a us
     lines with `STET_MEMORY=100MB` exit with 102, which it doesn't list. Under `ulimit -f 100`,
     `start a 5; cancel b; tick 9` exits with 101 and "the C module failed before the first line",
     though the C is sound. The runtime's own message then speaks of too many open files.
+
+## 2027-01-07, the owner's decisions
+Points 3, 4, 6, 7 and 10 are fixed, and README.md now explains point 11. Points 1, 2, 5, 8 and 9
+stand as they are.
