@@ -1,52 +1,15 @@
 // Runs a script on the old list and the wheel side by side, until they first disagree.
 
-import ./buckets { ticks_until }
+import ./differences { Difference, Move, agreed, compare_pending }
 import ./ledger { Ledger }
 import ./legacy { Counter, Legacy, TimerList }
-import ./meter { Meter, Tallies }
+import ./meter { Meter }
+import ./operations { perform, perform_all }
 import ./progress { Progress }
+import ./results { Mismatch, Outcome, Verdict }
 import ./script { Command, Line, Operation, Script, have_timers_below }
-import ./ticks { Firing, Instant, PendingTimer, Span, Tick, TimerId }
+import ./ticks { Firing, Instant, Span, Tick, TimerId }
 import ./wheel { Wheel }
-
-// What each side fired next on one tick. None means that it fired nothing more on that tick.
-data Difference { tick: Tick, list: Firing?, wheel: Firing? }
-
-pub data Mismatch { line_number: Int, at: Instant, list: Firing?, wheel: Firing? }
-
-// The first pair that differs among the timers left at the end. None means that a side has no more.
-pub data PendingMismatch { at: Instant, list: PendingTimer?, wheel: PendingTimer? }
-
-pub type Verdict =
-  | agree(pending_count: Size)
-  | firings_differ(Mismatch)
-  | pending_differ(PendingMismatch)
-
-// The counts stop at the mismatch, if there is one.
-pub data Outcome {
-  ticks: Int,
-  firings: Int,
-  list_steps: Int,
-  wheel_steps: Int,
-  verdict: Verdict,
-  tallies: Tallies? = none,  // Only if the ticks were measured, and the two sides agree.
-}
-
-// Whether the ticks were measured, and the wheel's add up to its total.
-pub spec fn Outcome.is_measured(self) -> Bool {
-  @tallies is some(tallies) and tallies.wheel.total_steps() == @wheel_steps
-}
-
-// Whether none of the wheel's ticks that were measured is over its budget.
-pub spec fn Outcome.keeps_to_budget(self) -> Bool {
-  opaque
-  if @tallies is some(tallies) {
-    every tick in tallies.wheel.ticks { tick.keeps_to_budget() }
-  }
-}
-
-// One move of the counter, which covers the `span` ticks up to and including `end`.
-type Move { end: Tick, span: Span }
 
 type Pair {
   counter: Counter,
@@ -293,59 +256,6 @@ fn Pair.obey<E>(edit self, command: Command, on_firing: fn(Instant, TimerId) fai
 
 spec fn ticks_moved(calls: [CallOf<Legacy.advance>]) -> Int { calls.sum(call => call.args.ticks) }
 
-fn perform(operation: Operation, edit list: TimerList, edit wheel: Wheel) {
-  proved require operation.timer() < wheel.timer_count()
-
-  claim match operation {
-    :start(timer, delay) =>
-      wheel.has_just_set(timer, delay, none) and Legacy.start(_, timer, delay, none) called
-    :repeat(timer, period) =>
-      wheel.has_just_set(timer, period, period) and Legacy.start(_, timer, period, period) called
-    :postpone(timer, delay) =>
-      wheel.has_postponed(old wheel, timer, delay) and Legacy.postpone(_, timer, delay) called
-    :cancel(timer) => not wheel.is_pending(timer) and Legacy.cancel(_, timer) called
-  }
-
-  claim Legacy.start.calls.size + Legacy.postpone.calls.size + Legacy.cancel.calls.size == 1
-  claim wheel.serving == old wheel.serving
-    and wheel.follows(old wheel, exception: operation.timer())
-
-  match operation {
-    :start(timer, delay) => {
-      list.start(timer, delay, none)
-      wheel.start(timer, delay, none)
-    }
-    :repeat(timer, period) => {
-      list.start(timer, period, period)
-      wheel.start(timer, period, period)
-    }
-    :postpone(timer, delay) => {
-      list.postpone(timer, delay)
-      wheel.postpone(timer, delay)
-    }
-    :cancel(timer) => {
-      list.cancel(timer)
-      wheel.cancel(timer)
-    }
-  }
-}
-
-fn perform_all(operations: [Operation], edit list: TimerList, edit wheel: Wheel) {
-  proved require every operation in operations { operation.timer() < wheel.timer_count() }
-
-  claim wheel.timer_count() == (old wheel).timer_count() and wheel.serving == old wheel.serving
-
-  // No delay is 0, so an operation can't add to the timers that are due on this tick.
-  claim every timer in 0..wheel.timer_count() {
-    if wheel.is_due(timer) { (old wheel).is_due(timer) }
-  }
-
-  claim before perform(operation, _, _) { operations.get(perform.calls.size) == operation }
-  claim perform.calls.size == operations.size
-
-  for operation in operations { perform(operation, edit list, edit wheel) }
-}
-
 // Moves the counter, and has both sides catch up with it. Fails at their first Difference.
 fn Pair.advance<E>(edit self, span: Span, on_firing: fn(Instant, TimerId) fails E) {
   claim @now.elapsed == old @now.elapsed + span and @attached == old @attached
@@ -432,74 +342,6 @@ fn Pair.measure_answer(edit self, answer: Firing?) {
 
   at = if answer is some(firing) { @now.back_to(firing.tick) } else { @now }
   meter.charge(at, @list.steps(), @wheel.steps, firings: Int(answer is not none))
-}
-
-// Returns the answer that both sides gave, or fails with the earliest tick on which they differ.
-fn agreed(list: Firing?, wheel: Firing?, move: Move) -> Firing? {
-  claim succeeds == (list == wheel)
-  claim if succeeds { result == list }
-  claim if fails Difference(difference) { difference.is_first_of(list, wheel, move) }
-
-  // A report never shows the two sides doing the same thing.
-  claim if fails Difference(difference) { difference.list != difference.wheel }
-
-  if list == wheel { return list }
-
-  // A faulty side may fire a timer whose own tick is outside the move. It still fired during it.
-  named = [list, wheel].filter_map(firing => firing?.tick).filter(tick => move.covers(tick))
-  tick = named.max_by(tick => move.end -% tick) else move.end
-  fail Difference { tick, list: move.fired_by(tick, list), wheel: move.fired_by(tick, wheel) }
-}
-
-// Whether it names the earliest tick of the move on which either side says that it fired, or the
-// last if there's none, and shows what each had fired by then.
-spec fn Difference.is_first_of(self, list: Firing?, wheel: Firing?, move: Move) -> Bool {
-  to_end = ticks_until(move.end, @tick)
-  to_end < move.span
-    and to_end == max(max(move.left_after(list), move.left_after(wheel)), 0)
-    and @list == (if 0 <= move.left_after(list) < to_end { none } else { list })
-    and @wheel == (if 0 <= move.left_after(wheel) < to_end { none } else { wheel })
-}
-
-// How much of the move is left after a firing, or -1 if the answer names none of its ticks.
-spec fn Move.left_after(self, answer: Firing?) -> Int {
-  firing = answer else return -1
-  if ticks_until(@end, firing.tick) < @span { ticks_until(@end, firing.tick) } else { -1 }
-}
-
-fn Move.covers(self, tick: Tick) -> Bool { @end -% tick < @span }
-
-// Leaves out a firing that belongs to a later tick of the move.
-fn Move.fired_by(self, tick: Tick, answer: Firing?) -> Firing? {
-  if answer is some(firing) and @covers(firing.tick) and firing.tick != tick {
-    none
-  } else {
-    answer
-  }
-}
-
-fn compare_pending(list: [PendingTimer], wheel: [PendingTimer], at: Instant) -> Verdict {
-  claim match result {
-    :agree(count) => list == wheel and count == list.size
-    :firings_differ(_) => false
-    :pending_differ(mismatch) => mismatch.at == at
-      and mismatch.list != mismatch.wheel
-      and any same in 0..=min(list.size, wheel.size) {
-        list[..same] == wheel[..same]
-          and mismatch.list == list.get(same)
-          and mismatch.wheel == wheel.get(same)
-      }
-  }
-
-  for index in 0..max(list.size, wheel.size) {
-    invariant index <= min(list.size, wheel.size) and list[..index] == wheel[..index]
-
-    if list.get(index) != wheel.get(index) {
-      return :pending_differ(PendingMismatch { at, list: list.get(index), wheel: wheel.get(index) })
-    }
-  }
-
-  :agree(wheel.size)
 }
 
 fn Pair.outcome(self, verdict: Verdict) -> Outcome {

@@ -5,6 +5,7 @@ import sim
 import tasks
 import ./legacy { Legacy }
 import ./model { Model }
+import ./results { Outcome, PendingMismatch }
 
 // Returns each firing as its tick and its timer, having checked that the two sides agreed.
 fn trace_of(parsed: Script) -> List<(Int, TimerId)> {

@@ -7,10 +7,12 @@ import io
 import runtime
 import system
 import tasks
-import ./compare { Outcome }
+import ./compare
+import ./differences { agreed, compare_pending }
 import ./legacy
 import ./progress { Progress }
 import ./report
+import ./results { Outcome }
 import ./script { Script }
 import ./unstarted
 import ./unused_budgets
@@ -68,7 +70,7 @@ fn exit_code_for(outcome: Outcome) -> u8 {
 // Returns the exit code.
 fn run(options: Options) -> u8 {
   claim if succeeds {
-    if compare.agreed never failed and compare.compare_pending returned :agree(_) {
+    if agreed never failed and compare_pending returned :agree(_) {
       result == 0 or result == 4
     } else {
       result == 1

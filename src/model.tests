@@ -1,7 +1,7 @@
 // A plain model of a whole run, and scripts of every scale to try it on. Its time never wraps, and
 // it passes straight from one deadline to the next, so a script can run for many laps.
 import random
-import ./compare { Outcome, Verdict }
+import ./results { Outcome, Verdict }
 import ./script { Command, Operation }
 import ./ticks { PendingTimer, Span, Tick, TimerId, max_span }
 

@@ -1,9 +1,9 @@
 // Puts a comparison's results into words.
 
-import ./compare { Mismatch, Outcome, PendingMismatch }
 import ./ledger { TickCost }
 import ./meter { Tallies }
 import ./progress { Place }
+import ./results { Mismatch, Outcome, PendingMismatch }
 import ./ticks { Firing, Instant, PendingTimer, Tick, TimerId }
 
 pub fn firing_line(at: Instant, name: Str) -> Text { "{when(at)}: {name}\n" }
