@@ -1,5 +1,7 @@
 // Runs a script on the old list and the wheel side by side, until they first disagree.
 
+part measuring
+
 import ./differences { Difference, Move, agreed, compare_pending }
 import ./ledger { Ledger }
 import ./legacy { Counter, Legacy, TimerList }
@@ -7,8 +9,8 @@ import ./meter { Meter }
 import ./operations { perform, perform_all }
 import ./progress { Progress }
 import ./results { Mismatch, Outcome, Verdict }
-import ./script { Command, Line, Operation, Script, have_timers_below }
-import ./ticks { Firing, Instant, Span, Tick, TimerId }
+import ./script { Budget, Command, Line, Operation, Script, have_timers_below }
+import ./ticks { Instant, Span, Tick, TimerId }
 import ./wheel { Wheel }
 
 type Pair {
@@ -18,21 +20,12 @@ type Pair {
   attached: List<List<Operation>>,  // What each timer's firing does.
   now: Instant,
   firings: Int = 0,
-  meter: Meter? = none,  // Measuring takes extra calls into C, so it's only done on request.
+  meter: Meter? = none,
 }
   claim @attached.size == @wheel.timer_count()
   claim every operations in @attached {
     every operation in operations { operation.timer() < @attached.size }
   }
-
-// Whether any meter has reached the present tick, and has all of the wheel's steps.
-spec fn Pair.is_charged(self) -> Bool {
-  if @meter is some(meter) {
-    meter.wheel.total_steps == @wheel.steps
-      and meter.wheel.latest.at.elapsed == @now.elapsed
-      and meter.list.latest.at.elapsed == @now.elapsed
-  }
-}
 
 // Calls `on_firing` with each firing that the two agree on. If `max_worst` isn't 0, it finds that
 // many of each side's worst ticks.
@@ -75,13 +68,16 @@ pub fn run<E>(
   claim never uses perform except [Pair.obey]
   claim never uses perform_all except [Pair.advance]
 
+  // Ticks are charged in one place.
+  claim never uses Ledger.charge except [Pair.measure]
+
   // The counter can't move, and neither side can fire, without the answers being compared.
   claim never uses Legacy.advance except [Pair.advance]
   claim never uses Legacy.next_firing except [Pair.advance]
   claim never uses Wheel.next_firing except [Pair.advance]
 
   var pair = Pair.new(script.first_reading, script.names.size)
-  if max_worst > 0 or script.has_budget_line() { pair.meter = Meter.new(pair.now, max_worst) }
+  pair.meter = meter_for(script, max_worst, pair.now)
   outcome = pair.run(script.lines, on_firing)
 
   // Damage to C's memory may only show when it's freed, which has to be before any verdict.
@@ -178,7 +174,7 @@ fn Pair.run<E>(edit self, lines: [Line], on_firing: fn(Instant, TimerId) fails E
     invariant @now.elapsed == old @now.elapsed + lines[..done].sum(each => each.command.ticks())
 
     Progress.reach(:during_line(line.number))
-    if edit @meter is some(meter) { meter.line_number = line.number }
+    @measure(:line_began(line.number))
     @obey(line.command, on_firing) catch Difference(difference) {
       return @outcome(:firings_differ(Mismatch {
         line_number: line.number,
@@ -231,10 +227,10 @@ fn Pair.obey<E>(edit self, command: Command, on_firing: fn(Instant, TimerId) fai
   match command {
     :perform(operation) => {
       perform(operation, edit @list, edit @wheel)
-      if edit @meter is some(meter) { meter.charge(@now, @list.steps(), @wheel.steps) }
+      @measure(:line_performed)
     }
     :attach(timer, operation) => @attached[timer].push(operation)
-    :budget(budget) => if edit @meter is some(meter) { meter.budget = budget }
+    :budget(budget) => @measure(:budget_set(budget))
     :tick(count) => for done in 0..count {
       invariant agreed never failed and ticks_moved(Legacy.advance.calls) == done
 
@@ -325,23 +321,10 @@ fn Pair.advance<E>(edit self, span: Span, on_firing: fn(Instant, TimerId) fails 
     on_firing(@now.back_to(firing.tick), firing.timer)
     perform_all(@attached[firing.timer], edit @list, edit @wheel)
     proof wheel.fewer_firings_are_left(before, @wheel, firing.timer, move.end)
-    @measure_answer(firing)
+    @measure(:timer_fired(firing.tick))
   }
 
-  @measure_answer(none)
-}
-
-// Charges the steps that went into the two sides' latest answer. The wheel's cascades on the way
-// have ticks of their own. The rest belong to the firing's tick, or else to the move's last.
-fn Pair.measure_answer(edit self, answer: Firing?) {
-  claim identical(@wheel, old @wheel) and @firings == old @firings and @now == old @now
-  claim never uses Legacy except [Legacy.steps]
-
-  edit meter = @meter else return
-  meter.charge_cascades(@wheel.cascades, @now)
-
-  at = if answer is some(firing) { @now.back_to(firing.tick) } else { @now }
-  meter.charge(at, @list.steps(), @wheel.steps, firings: Int(answer is not none))
+  @measure(:move_ended)
 }
 
 fn Pair.outcome(self, verdict: Verdict) -> Outcome {
