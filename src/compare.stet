@@ -1,6 +1,6 @@
 // Runs a script on the old list and the wheel side by side, until they first disagree.
 
-part measuring
+part compare/measuring, compare/moves
 
 import ./differences { Difference, Move, agreed, compare_pending }
 import ./ledger { Ledger }
@@ -10,7 +10,7 @@ import ./operations { perform, perform_all }
 import ./progress { Progress }
 import ./results { Mismatch, Outcome, Verdict }
 import ./script { Budget, Command, Line, Operation, Script, have_timers_below }
-import ./ticks { Instant, Span, Tick, TimerId }
+import ./ticks { Firing, Instant, Span, Tick, TimerId }
 import ./wheel { Wheel }
 
 type Pair {
@@ -66,15 +66,18 @@ pub fn run<E>(
   claim never uses Legacy.postpone except [perform]
   claim never uses Legacy.cancel except [perform]
   claim never uses perform except [Pair.obey]
-  claim never uses perform_all except [Pair.advance]
+  claim never uses perform_all except [Pair.catch_up]
 
   // Ticks are charged in one place.
   claim never uses Ledger.charge except [Pair.measure]
 
   // The counter can't move, and neither side can fire, without the answers being compared.
   claim never uses Legacy.advance except [Pair.advance]
-  claim never uses Legacy.next_firing except [Pair.advance]
-  claim never uses Wheel.next_firing except [Pair.advance]
+  claim never uses Pair.catch_up except [Pair.advance]
+  claim never uses Pair.next_firing except [Pair.catch_up]
+  claim never uses Legacy.next_firing except [Pair.next_firing]
+  claim never uses Wheel.next_firing except [Pair.next_firing]
+  claim never uses agreed except [Pair.next_firing]
 
   var pair = Pair.new(script.first_reading, script.names.size)
   pair.meter = meter_for(script, max_worst, pair.now)
@@ -124,12 +127,11 @@ fn Pair.run<E>(edit self, lines: [Line], on_firing: fn(Instant, TimerId) fails E
   }
 
   claim if succeeds and result.verdict is :firings_differ(mismatch) {
-    mismatch.line_number == lines[Pair.obey.calls.size - 1].number
-      and any agreed failed difference {
-        difference.tick == mismatch.at.reading
-          and difference.list == mismatch.list
-          and difference.wheel == mismatch.wheel
-      }
+    mismatch.line_number == lines[Pair.obey.calls.size - 1].number and was_found(Difference {
+      tick: mismatch.at.reading,
+      list: mismatch.list,
+      wheel: mismatch.wheel,
+    })
   }
 
   // If they fired alike, the verdict is that of comparing what each has left after the last line.
@@ -215,14 +217,8 @@ fn Pair.obey<E>(edit self, command: Command, on_firing: fn(Instant, TimerId) fai
     meter.budget == if command is :budget(budget) { budget } else { (old @meter)?.budget }
   }
 
-  // It stops at the first difference, and passes that on.
-  claim before Legacy.advance(_, _) { agreed never failed }
-  claim before Legacy.next_firing(_) { agreed never failed }
-  claim if fails Difference(passed_on) {
-    any agreed failed difference { difference == passed_on }
-  } else {
-    agreed never failed
-  }
+  // It passes on any difference that's found.
+  claim if fails Difference(difference) { was_found(difference) } else { agreed never failed }
 
   match command {
     :perform(operation) => {
@@ -248,83 +244,6 @@ fn Pair.obey<E>(edit self, command: Command, on_firing: fn(Instant, TimerId) fai
       }
     }
   }
-}
-
-spec fn ticks_moved(calls: [CallOf<Legacy.advance>]) -> Int { calls.sum(call => call.args.ticks) }
-
-// Moves the counter, and has both sides catch up with it. Fails at their first Difference.
-fn Pair.advance<E>(edit self, span: Span, on_firing: fn(Instant, TimerId) fails E) {
-  claim @now.elapsed == old @now.elapsed + span and @attached == old @attached
-  claim Legacy.advance.calls.size == 1 and ticks_moved(Legacy.advance.calls) == span
-
-  // The wheel's time is the script's, whatever the C counter answers.
-  claim @now.reading == old @now.reading +% span
-  claim before Wheel.next_firing(_, now) { now == old @now.reading +% span }
-
-  // Every answer of each side's is compared with the other's, until neither has any left.
-  claim before Wheel.next_firing(_, now) { last Legacy.advance returned reading and reading == now }
-  claim before agreed(list, wheel, move) {
-    Legacy.next_firing.calls.size == agreed.calls.size + 1
-      and Wheel.next_firing.calls.size == agreed.calls.size + 1
-      and (last Legacy.next_firing returned answer and answer == list)
-      and (last Wheel.next_firing returned other and other == wheel)
-      and (last Legacy.advance returned reading and move == Move { end: reading, span })
-  }
-
-  claim if succeeds { last agreed returned none and @wheel.serving == @now.reading }
-
-  // Whatever the timers do to one another, a move has only so many firings: no more than one for
-  // each timer on each reading of the counter.
-  claim before Legacy.next_firing(_) { agreed.calls.size <= (1 << 32) * (old @attached).size }
-
-  // Each firing's own operations are performed, once, before either side is asked for another.
-  claim before perform_all(operations, _, _) {
-    last agreed returned some(firing) and (old @attached).get(firing.timer) == operations
-  }
-
-  claim before Legacy.next_firing(_) { perform_all.calls.size == agreed.calls.size }
-
-  // Each tick of the move is charged under the budget that was in force as it began.
-  claim before Ledger.charge(_, _, budget, _) { budget == (old @meter)?.budget }
-  claim (@meter is none) == (old @meter is none) and @meter?.budget == (old @meter)?.budget
-  claim if succeeds { @is_charged() }
-
-  // No other operation is performed.
-  claim never uses perform except [perform_all]
-  claim before perform(_, _, _) { last agreed returned some(_) }
-
-  // It stops at the first difference, and passes that on.
-  claim before Legacy.advance(_, _) { agreed never failed }
-  claim before Legacy.next_firing(_) { agreed never failed }
-  claim if fails Difference(passed_on) {
-    any agreed failed difference { difference == passed_on }
-  } else {
-    agreed never failed
-  }
-
-  // Both sides go by the counter, so comparing them can't show a fault in it.
-  reading = @counter.advance(span)
-  if reading != @now.reading +% span { legacy.reject_reading() }
-
-  @now = Instant { elapsed: @now.elapsed + span, reading }
-  move = Move { end: @now.reading, span }
-  loop {
-    // Each pass asks each side once. The prover doesn't find this by itself.
-    invariant Legacy.next_firing.calls.size == agreed.calls.size
-      and Wheel.next_firing.calls.size == agreed.calls.size
-
-    invariant agreed.calls.size + @wheel.most_firings_by(move.end) <= (1 << 32) * @attached.size
-
-    spec before = @wheel
-    firing = agreed(@list.next_firing(), @wheel.next_firing(move.end), move) else break
-    @firings += 1
-    on_firing(@now.back_to(firing.tick), firing.timer)
-    perform_all(@attached[firing.timer], edit @list, edit @wheel)
-    proof wheel.fewer_firings_are_left(before, @wheel, firing.timer, move.end)
-    @measure(:timer_fired(firing.tick))
-  }
-
-  @measure(:move_ended)
 }
 
 fn Pair.outcome(self, verdict: Verdict) -> Outcome {

@@ -6,7 +6,6 @@ import tasks
 import ./legacy { Legacy }
 import ./model { Model }
 import ./results { Outcome, PendingMismatch }
-import ./ticks { Firing }
 
 // Returns each firing as its tick and its timer, having checked that the two sides agreed.
 fn trace_of(parsed: Script) -> List<(Int, TimerId)> {

@@ -2,7 +2,7 @@
 
 import ./legacy { Legacy, TimerList }
 import ./script { Operation }
-import ./wheel { Wheel }
+import ./wheel { Wheel, no_more_are_due }
 
 pub fn perform(operation: Operation, edit list: TimerList, edit wheel: Wheel) {
   proved require operation.timer() < wheel.timer_count()
@@ -49,6 +49,10 @@ pub fn perform_all(operations: [Operation], edit list: TimerList, edit wheel: Wh
   // No delay is 0, so an operation can't add to the timers that are due on this tick.
   claim every timer in 0..wheel.timer_count() {
     if wheel.is_due(timer) { (old wheel).is_due(timer) }
+  }
+
+  claim wheel.due_below(wheel.timer_count()) <= (old wheel).due_below(wheel.timer_count()) by {
+    no_more_are_due(old wheel, wheel, wheel.timer_count())
   }
 
   claim before perform(operation, _, _) { operations.get(perform.calls.size) == operation }

@@ -173,6 +173,16 @@ pub spec fn Wheel.most_firings_by(self, now: Tick) -> Int {
   @due_below(@timer_count()) + ticks_until(now, @serving) * @timer_count()
 }
 
+pub proof fn no_more_are_due(before: Wheel, after: Wheel, limit: Size) {
+  require every timer in 0..limit {
+    if after.is_due(timer) { before.is_due(timer) }
+  }
+
+  claim after.due_below(limit) <= before.due_below(limit)
+
+  if limit > 0 { no_more_are_due(before, after, limit - 1) }
+}
+
 // If no timer has become due, there are no more than before, and fewer if one no longer is.
 proof fn fewer_are_due(before: Wheel, after: Wheel, gone: TimerId, limit: Size) {
   require every timer in 0..limit {
