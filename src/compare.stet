@@ -1,6 +1,6 @@
 // Runs a script on the old list and the wheel side by side, until they first disagree.
 
-part compare/measuring, compare/moves
+part compare/lines, compare/moves, compare/measuring
 
 import ./differences { Difference, Move, agreed, compare_pending }
 import ./ledger { Ledger }
@@ -104,38 +104,26 @@ fn Pair.new(reading: Tick, timer_count: Size) -> Pair {
 fn Pair.run<E>(edit self, lines: [Line], on_firing: fn(Instant, TimerId) fails E) -> Outcome {
   proved require have_timers_below(lines, @attached.size)
 
-  // The lines are obeyed in order, and only a mismatch leaves any out.
-  claim before Pair.obey(_, command, _) { lines.get(Pair.obey.calls.size)?.command == command }
-  claim if succeeds and result.verdict is not :firings_differ(_) {
-    Pair.obey.calls.size == lines.size
-      and result.ticks == old @now.elapsed + lines.sum(line => line.command.ticks())
-  }
-
-  // Neither side is started afresh, and nothing that's attached is lost between two lines.
+  // The lines are obeyed once, and neither side is started afresh.
+  claim before Pair.obey_all(_, given, _) { given == lines and Pair.obey_all never called }
   claim never uses Wheel.new
   claim never uses Legacy.open
-  claim before Pair.obey(pair, _, _) {
-    Pair.obey never called
-      or (last Pair.obey(earlier, _, _) returned _ and earlier.attached == pair.attached)
-  }
 
-  // The run goes no further than the first difference, and that's the one which it reports.
-  claim before Legacy.advance(_, _) { agreed never failed }
-  claim before Legacy.next_firing(_) { agreed never failed }
+  // A mismatch in the firings is the verdict.
   claim if succeeds {
     (result.verdict is not :firings_differ(_)) == (agreed never failed)
   }
 
-  claim if succeeds and result.verdict is :firings_differ(mismatch) {
-    mismatch.line_number == lines[Pair.obey.calls.size - 1].number and was_found(Difference {
-      tick: mismatch.at.reading,
-      list: mismatch.list,
-      wheel: mismatch.wheel,
-    })
+  claim if succeeds {
+    if result.verdict is :firings_differ(mismatch) {
+      last Pair.obey_all returned found and found == mismatch
+    } else {
+      result.ticks == old @now.elapsed + lines.sum(line => line.command.ticks())
+    }
   }
 
   // If they fired alike, the verdict is that of comparing what each has left after the last line.
-  claim before Legacy.pending(_) { Pair.obey.calls.size == lines.size and agreed never failed }
+  claim before Legacy.pending(_) { last Pair.obey_all returned none and agreed never failed }
   claim if succeeds and result.verdict is not :firings_differ(_) {
     last compare_pending(in_list, in_wheel, at) returned verdict
       and verdict == result.verdict
@@ -149,6 +137,7 @@ fn Pair.run<E>(edit self, lines: [Line], on_firing: fn(Instant, TimerId) fails E
   }
 
   // Only a line can set or fire a timer, or move the counter, so that comparison does none of them.
+  claim never uses Pair.obey except [Pair.obey_all]
   claim never uses Pair.advance except [Pair.obey]
 
   claim if succeeds and (old self).is_charged() {
@@ -159,91 +148,10 @@ fn Pair.run<E>(edit self, lines: [Line], on_firing: fn(Instant, TimerId) fails E
     }
   }
 
-  // Each line is noted before it's obeyed, in case the C module fails.
-  claim before Pair.obey(_, _, _) {
-    last Progress.reach(place) returned _
-      and place is :during_line(number)
-      and lines.get(Pair.obey.calls.size)?.number == number
-  }
-
-  for done, line in lines {
-    invariant Pair.obey.calls.size == done and agreed never failed
-
-    invariant (@meter is none) == (old @meter is none)
-    invariant if (old self).is_charged() { @is_charged() }
-
-    // Time passes by just what the lines so far have asked for.
-    invariant @now.elapsed == old @now.elapsed + lines[..done].sum(each => each.command.ticks())
-
-    Progress.reach(:during_line(line.number))
-    @measure(:line_began(line.number))
-    @obey(line.command, on_firing) catch Difference(difference) {
-      return @outcome(:firings_differ(Mismatch {
-        line_number: line.number,
-        at: @now.back_to(difference.tick),
-        list: difference.list,
-        wheel: difference.wheel,
-      }))
-    }
-  }
+  if @obey_all(lines, on_firing) is some(mismatch) { return @outcome(:firings_differ(mismatch)) }
 
   Progress.reach(:after_last_line)
   @outcome(compare_pending(@list.pending(), @wheel.pending(), @now))
-}
-
-fn Pair.obey<E>(edit self, command: Command, on_firing: fn(Instant, TimerId) fails E) {
-  proved require command.has_timers_below(@attached.size)
-
-  claim if succeeds { @now.elapsed == old @now.elapsed + command.ticks() }
-  claim if succeeds { ticks_moved(Legacy.advance.calls) == command.ticks() }
-  claim before Pair.advance(_, span, _) {
-    command is :jump(_) or (command is :tick(_) and span == 1)
-  }
-
-  claim if command is :perform(operation) { perform.calls.size == 1 and perform(operation) called }
-  claim if command is :attach(_, _) { perform never called }
-  claim before perform(_, _, _) { command is :perform(_) or last agreed returned some(_) }
-  claim @attached
-    == if command is :attach(timer, operation) {
-      (old @attached).with_item_at(timer, (old @attached)[timer] + [operation])
-    } else {
-      old @attached
-    }
-
-  // No step is left for a later line's tick, and only a `budget` line changes the budget.
-  claim if succeeds and (old self).is_charged() { @is_charged() }
-  claim (@meter is none) == (old @meter is none)
-  claim if @meter is some(meter) {
-    meter.budget == if command is :budget(budget) { budget } else { (old @meter)?.budget }
-  }
-
-  // It passes on any difference that's found.
-  claim if fails Difference(difference) { was_found(difference) } else { agreed never failed }
-
-  match command {
-    :perform(operation) => {
-      perform(operation, edit @list, edit @wheel)
-      @measure(:line_performed)
-    }
-    :attach(timer, operation) => @attached[timer].push(operation)
-    :budget(budget) => @measure(:budget_set(budget))
-    :tick(count) => for done in 0..count {
-      invariant agreed never failed and ticks_moved(Legacy.advance.calls) == done
-
-      @advance(1, on_firing)
-    }
-    :jump(count) => {
-      // The counter can't show a move of half a lap or more, so a longer jump takes several.
-      var left = count
-      while left > 0 {
-        invariant agreed never failed and ticks_moved(Legacy.advance.calls) == count - left
-
-        hop = min(left, ticks.max_span)
-        @advance(u32(hop), on_firing)
-        left -= hop
-      }
-    }
-  }
 }
 
 fn Pair.outcome(self, verdict: Verdict) -> Outcome {
