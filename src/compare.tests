@@ -6,6 +6,7 @@ import tasks
 import ./legacy { Legacy }
 import ./model { Model }
 import ./results { Outcome, PendingMismatch }
+import ./script_text { with_line_breaks }
 
 // Returns each firing as its tick and its timer, having checked that the two sides agreed.
 fn trace_of(parsed: Script) -> List<(Int, TimerId)> {
@@ -20,7 +21,7 @@ fn trace_of(parsed: Script) -> List<(Int, TimerId)> {
 }
 
 fn firings_of(text: Str) -> Text {
-  parsed = script.parse(text.replace("; ", "\n"))
+  parsed = script.parse(with_line_breaks(text))
   trace_of(parsed).map(((tick, timer)) => "{parsed.names[timer]}@{tick}").join(" ")
 }
 

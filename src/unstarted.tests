@@ -1,8 +1,9 @@
 import random
 import ./model { Model }
+import ./script_text { with_line_breaks }
 
 fn unstarted_in(text: Str) -> Text {
-  parsed = script.parse(text.replace("; ", "\n"))
+  parsed = script.parse(with_line_breaks(text))
   find(parsed.lines).map(found => "{parsed.names[found.timer]}@{found.line_number}").join(" ")
 }
 
