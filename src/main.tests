@@ -42,3 +42,19 @@ test "a comment can start a line or follow a space or a tab, and can hold a #" w
   expect run_script("--trace", lines) == expected
   expect run_script("--trace", "\u{feff}{lines}") == expected
 }
+
+test "a script can have a byte order mark, CR LF, tabs and a command's word as a name"
+    with scenarios {
+  text = "\u{feff}counter 4294967295\r\n\r\n\tstart a 2\r\nstart\tA 2 # Not a\r\n"
+    + "start tick 1\r\ntick 2"
+  expect run_script("-t runs/tie.timers", "", files: [("runs/tie.timers", text)]) == CommandResult {
+    stdout: """
+      tick 1 (counter 0): tick
+      tick 2 (counter 1): a
+      tick 2 (counter 1): A
+      The list and the wheel agree on 3 firings in 2 ticks.
+      Steps of work: list 12, wheel 17, saved none.
+
+      """,
+  }
+}

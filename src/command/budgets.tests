@@ -62,3 +62,28 @@ test "a budget that no tick is judged by is still reported on" with scenarios {
     expect ran.stdout.lines().last() == "Ticks over budget: list 0, wheel 0."
   }
 }
+
+// Ticking also gives tick 5 the search that finds nothing more to fire.
+test "a budget that a jump meets can be missed by ticking" with scenarios {
+  expect run_script("", "budget 2; start a 5; start b 50; jump 10") == CommandResult {
+    stdout: """
+      The list and the wheel agree on 1 firing in 10 ticks.
+      They also agree on 1 pending timer.
+      Steps of work: list 6, wheel 5, saved 1 (16.6%).
+      Ticks over budget: list 0, wheel 0.
+
+      """,
+  }
+
+  expect run_script("", "budget 2; start a 5; start b 50; tick 10") == CommandResult {
+    exit_code: 4,
+    stdout: """
+      The list and the wheel agree on 1 firing in 10 ticks.
+      They also agree on 1 pending timer.
+      Steps of work: list 15, wheel 14, saved 1 (6.6%).
+      Ticks over budget: list 1, wheel 1.
+      The wheel was first over at tick 5 (counter 5), during line 4: 3 steps against 2.
+
+      """,
+  }
+}

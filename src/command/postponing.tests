@@ -96,3 +96,25 @@ test "a postponement's steps belong to the tick that the clock has reached" with
       """,
   }
 }
+
+test "a timer that's postponed by a whole lap waits for it, and keeps its place in a tie"
+    with scenarios {
+  lines = "counter 4294967290; start a 10; postpone a 2147483647; postpone a 2147483647; "
+    + "postpone a 2; start b 10; jump 4294967300; start c 6; jump 6"
+  expect run_script("--trace --worst 2", lines) == CommandResult {
+    stdout: """
+      tick 10 (counter 4): b
+      tick 4294967306 (counter 4): a
+      tick 4294967306 (counter 4): c
+      The list and the wheel agree on 3 firings in 4,294,967,306 ticks.
+      Steps of work: list 20, wheel 28, saved none.
+      The list's worst ticks:
+        tick 0 (counter 4294967290): 9 steps, 0 firings
+        tick 4294967306 (counter 4): 4 steps, 2 firings
+      The wheel's worst ticks:
+        tick 0 (counter 4294967290): 8 steps, 0 firings, 0 timers cascaded
+        tick 6 (counter 0): 5 steps, 0 firings, 2 timers cascaded
+
+      """,
+  }
+}

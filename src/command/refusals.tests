@@ -39,6 +39,21 @@ test "a name with a format character or a blank Braille cell is refused" with sc
   }
 }
 
+test "a counter that isn't the first command is refused" with scenarios {
+  expect run_script("", "budget none; counter 5; tick") == CommandResult {
+    exit_code: 2,
+    stderr: "understudy: line 2: counter has to be the first command\n",
+  }
+}
+
+test "a script of too many ticks is refused at the line that takes it over" with scenarios {
+  lines = "start a 1; jump 9223372036854775807; # One more; tick"
+  expect run_script("--trace", lines) == CommandResult {
+    exit_code: 2,
+    stderr: "understudy: line 4: the script runs for more than 9223372036854775807 ticks\n",
+  }
+}
+
 test "a budget of 0 is refused" with scenarios {
   expect run_script("--worst 1", "budget 5; start a 5; budget 0; tick 9") == CommandResult {
     exit_code: 2,

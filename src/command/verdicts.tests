@@ -13,6 +13,23 @@ test "an empty script has nothing to disagree on" with scenarios {
     """
 }
 
+test "operations stay attached to a timer that's canceled and started again" with scenarios {
+  lines = "repeat a 2; tick 2; on a start b 1; on a cancel b; on a start c 1; on a cancel a; "
+    + "jump 8; start a 1; jump 5"
+  expect run_script("--trace -", lines) == CommandResult {
+    stdout: """
+      tick 2 (counter 2): a
+      tick 4 (counter 4): a
+      tick 5 (counter 5): c
+      tick 11 (counter 11): a
+      tick 12 (counter 12): c
+      The list and the wheel agree on 5 firings in 15 ticks.
+      Steps of work: list 25, wheel 23, saved 2 (8.0%).
+
+      """,
+  }
+}
+
 test "the timers left pending are counted, if there are any" with scenarios {
   expect run_script("--trace", "start a 777; tick 10") == CommandResult {
     stdout: """
