@@ -7,7 +7,7 @@ void timer_list_init(struct timer_list *list, const struct tick_counter *counter
   list->head.previous = list->head.next = &list->head;
   list->counter = counter;
   list->serving = counter->now;
-  list->lap = 0;
+  list->serving_lap = 0;
   list->steps = 0;
   list->timers = timers;
   list->due_laps = due_laps;
@@ -49,7 +49,7 @@ static void set_from(struct timer_list *list, struct timer *timer, uint64_t lap,
 }
 
 void timer_start(struct timer_list *list, struct timer *timer, tick_t delay, tick_t period) {
-  set_from(list, timer, list->lap, list->serving, delay, period);
+  set_from(list, timer, list->serving_lap, list->serving, delay, period);
 }
 
 void timer_postpone(struct timer_list *list, struct timer *timer, tick_t ticks) {
@@ -71,12 +71,12 @@ void timer_cancel(struct timer_list *list, struct timer *timer) {
 struct timer *timer_next_expired(struct timer_list *list) {
   struct timer *first = list->head.next;
   tick_t now = list->counter->now;
-  uint64_t lap = list->lap + (now < list->serving);
+  uint64_t lap = list->serving_lap + (now < list->serving);
 
   if (first != &list->head) {
     list->steps++;
     if (!is_due_after(list, first, lap, now)) {
-      if (first->due < list->serving) list->lap++;
+      if (first->due < list->serving) list->serving_lap++;
       list->serving = first->due;
       timer_cancel(list, first);
       if (first->period) timer_start(list, first, first->period, first->period);
@@ -85,6 +85,13 @@ struct timer *timer_next_expired(struct timer_list *list) {
   }
 
   list->serving = now;
-  list->lap = lap;
+  list->serving_lap = lap;
   return NULL;
+}
+
+int64_t timer_whole_laps(const struct timer_list *list, const struct timer *timer) {
+  /* If the lap that's being served has passed that reading, the next one shows it. */
+  uint64_t lap_of_next_showing = list->serving_lap + (timer->due < list->serving);
+
+  return list->due_laps[timer - list->timers] - lap_of_next_showing;
 }

@@ -14,12 +14,12 @@ struct timer {
 struct timer_list {
   struct timer head; /* Not a real timer. The list is a ring through it. */
   const struct tick_counter *counter;
-  tick_t serving; /* Delays count from this tick, which trails the counter after a jump. */
-  uint64_t lap;   /* How many times `serving` has wrapped. */
-  uint64_t steps; /* One for each link, unlink and comparison of a deadline. */
+  tick_t serving;       /* Delays count from this tick, which trails the counter after a jump. */
+  uint64_t serving_lap; /* Laps of the counter are numbered from 0, when the list was made. */
+  uint64_t steps;       /* One for each link, unlink and comparison of a deadline. */
 
-  /* Postponing can put a deadline any distance away, so timers[i] is due on lap due_laps[i]. That's
-   * kept apart, since larger timers make the list slower to walk. */
+  /* Postponing can put a deadline any distance away, so due_laps[i] is the number of the lap on
+   * which timers[i] is due. That's kept apart, since larger timers are slower to walk. */
   const struct timer *timers;
   uint64_t *due_laps;
   int has_postponed;
@@ -43,5 +43,8 @@ void timer_cancel(struct timer_list *list, struct timer *timer);
 /* Returns the next timer that's due, having set it again if it repeats. Each time that the counter
  * moves, call this until it returns NULL. Timers may be set and canceled between the calls. */
 struct timer *timer_next_expired(struct timer_list *list);
+
+/* How many laps a pending timer still has to wait once the counter next shows its `due`. */
+int64_t timer_whole_laps(const struct timer_list *list, const struct timer *timer);
 
 #endif

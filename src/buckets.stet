@@ -6,7 +6,7 @@
 // and timers with the same deadline always share one. Choosing the level by the length of the delay
 // would split them up, and lose the order that they were set in.
 
-import ./ticks { Tick }
+import ./ticks { Tick, ticks_per_lap }
 
 const digit_bits = 6
 const per_level = 1 << digit_bits
@@ -53,7 +53,7 @@ pub fn opens_in(bucket: Bucket, now: Tick) -> Int {
 
 // The number of ticks from now until the counter next shows `due`.
 pub spec fn ticks_until(due: Tick, now: Tick) -> Int {
-  if due >= now { due - now } else { Int(due) + (1 << 32) - now }
+  if due >= now { due - now } else { Int(due) + ticks_per_lap - now }
 }
 
 // The same as `holding`, in plain arithmetic and a level at a time.
@@ -87,7 +87,7 @@ pub proof fn next_lap_is_last(due: Tick, now: Tick) {
 
 pub proof fn next_lap_opens_at_the_wrap(bucket: Bucket, now: Tick) {
   about plain_opens_in(bucket, now)
-  claim if bucket == next_lap { plain_opens_in(bucket, now) == (1 << 32) - Int(now) }
+  claim if bucket == next_lap { plain_opens_in(bucket, now) == ticks_per_lap - Int(now) }
 }
 
 pub proof fn opens_in_time(due: Tick, now: Tick) {

@@ -10,7 +10,7 @@ import ./operations { perform, perform_all }
 import ./progress { Progress }
 import ./results { Mismatch, Outcome, Verdict }
 import ./script { Budget, Command, Line, Operation, Script, have_timers_below }
-import ./ticks { Firing, Instant, Span, Tick, TimerId }
+import ./ticks { Firing, Instant, Span, Tick, TimerId, ticks_per_lap }
 import ./wheel { Wheel }
 
 type Pair {

@@ -81,10 +81,7 @@ static PendingTimerList legacy_TimerList_pending(TimerList *self) {
   for (int64_t seen = 0; timer != &self->list.head && seen <= self->timer_count; seen++) {
     U32OrNone period = {.is_some = timer->period != 0, .value = timer->period};
     PendingTimer entry = {.timer = number_of(self, timer), .due = timer->due, .period = period};
-    if (entry.timer < self->timer_count) {
-      uint64_t next_showing = self->list.lap + (timer->due < self->list.serving);
-      entry.laps = self->list.due_laps[entry.timer] - next_showing;
-    }
+    if (entry.timer < self->timer_count) entry.whole_laps = timer_whole_laps(&self->list, timer);
 
     stet_push(&pending, entry);
     timer = timer->next;

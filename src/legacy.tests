@@ -156,6 +156,6 @@ test "pending timers with the same reading are told apart by their laps" {
   list.start(1, 5, none)
   expect list.pending() == [
     PendingTimer { timer: 1, due: 3, period: none },
-    PendingTimer { timer: 0, due: 3, laps: 2, period: none },
+    PendingTimer { timer: 0, due: 3, whole_laps: 2, period: none },
   ]
 }

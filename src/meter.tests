@@ -3,7 +3,7 @@ import random
 import ./compare
 import ./model { Model, Pending }
 import ./script { Command, Line, Operation, Script }
-import ./ticks { Tick, TimerId, max_span }
+import ./ticks { Tick, TimerId, max_span, ticks_per_lap }
 
 // Something that one side did.
 data Entry { tick: Int, line_number: Int, steps: Int, firings: Int = 0, cascaded: Int = 0 }
@@ -66,7 +66,7 @@ fn Costs.link(edit self, added: Pending) {
 // When a deadline is next cascaded: at each wrap before it, and then at the start of its largest
 // block of ticks that the clock has yet to enter.
 fn Costs.next_cascade(self, due: Int) -> Int? {
-  next_wrap = @now + (1 << 32) - (@first_reading + @now) % (1 << 32)
+  next_wrap = @now + ticks_per_lap - (@first_reading + @now) % ticks_per_lap
   if next_wrap <= due { return next_wrap }
 
   for bits in [30, 24, 18, 12, 6] {

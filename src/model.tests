@@ -3,7 +3,7 @@
 import random
 import ./results { Outcome, Verdict }
 import ./script { Command, Operation }
-import ./ticks { PendingTimer, Span, Tick, TimerId, max_span }
+import ./ticks { PendingTimer, Span, Tick, TimerId, max_span, ticks_per_lap }
 
 pub data Pending { timer: TimerId, due: Int, period: Int? }
 
@@ -76,7 +76,7 @@ pub fn Model.left_pending(self, first_reading: Tick) -> List<PendingTimer> {
   @pending.sorted_by(entry => entry.due).map(entry => PendingTimer {
     timer: entry.timer,
     due: u32.wrap(first_reading + entry.due),
-    laps: (entry.due - @now) / (1 << 32),
+    whole_laps: (entry.due - @now) / ticks_per_lap,
     period: entry.period.map(period => u32(period)),
   })
 }
@@ -118,7 +118,7 @@ fn Model.any_operation(self, edit rng: random.Rng) -> Operation {
 // Postpones a timer until it ties with another, or is due on the same reading of a later lap.
 fn Model.any_postponements(self, edit rng: random.Rng) -> List<Command> {
   (some(entry), some(other)) = (rng.choice(@pending), rng.choice(@pending)) else return []
-  total = other.due + rng.below(3) * (1 << 32) - entry.due
+  total = other.due + rng.below(3) * ticks_per_lap - entry.due
   var commands = List<Command>()
   for done in 0..total by max_span {
     commands.push(:perform(:postpone(entry.timer, u32(min(total - done, max_span)))))

@@ -92,7 +92,8 @@ fn pending_mismatch_lines(mismatch: PendingMismatch, names: [Text]) -> Text {
 
 fn holding(next: PendingTimer?, names: [Text]) -> Text {
   pending = next else return "has no more"
-  held = "has {name_of(pending.timer, names)}, due at {deadline_text(pending.due, pending.laps)}"
+  deadline = deadline_text(pending.due, pending.whole_laps)
+  held = "has {name_of(pending.timer, names)}, due at {deadline}"
   if pending.period is some(period) { "{held}, with period {period}" } else { held }
 }
 

@@ -3,6 +3,9 @@
 // A reading of the counter, which wraps to 0 after its largest value.
 pub type Tick = u32
 
+// A lap is one round of the counter, from 0 to its largest value.
+pub const ticks_per_lap = 1 << 32
+
 // A tick, as the number since the script began and as the counter showed it.
 pub data Instant { elapsed: Int, reading: Tick }
 
@@ -23,6 +26,7 @@ pub type TimerId = Size
 
 pub data Firing { timer: TimerId, tick: Tick }
 
-// It's due `laps` whole laps after the counter next shows `due`. A faulty list may hold any
-// numbers, so the laps can be negative, and the period isn't a Span.
-pub data PendingTimer { timer: TimerId, due: Tick, laps: Int = 0, period: u32? }
+// A timer as either side lists it. Each keeps a deadline's lap in its own way, and converts that to
+// `whole_laps`: how many laps it still has to wait once the counter next shows `due`. A faulty list
+// may hold any numbers, so those can be negative, and the period isn't a Span.
+pub data PendingTimer { timer: TimerId, due: Tick, whole_laps: Int = 0, period: u32? }

@@ -4,21 +4,24 @@
 import ./buckets { Bucket, ticks_until }
 import ./order { Order }
 import ./queues { Queues }
-import ./ticks { Firing, PendingTimer, Span, Tick, TimerId }
+import ./ticks { Firing, PendingTimer, Span, Tick, TimerId, ticks_per_lap }
 
-// The timer is due when the counter shows `due`, having wrapped `wraps` more times.
-type Setting { wraps: Int = 0, due: Tick, period: Span? }
+// The timer is due when the counter shows `due`, on the lap that's `laps_ahead` of the present one.
+type Setting { laps_ahead: Int = 0, due: Tick, period: Span? }
 
-spec fn Setting.wait(self, now: Tick) -> Int { @wraps * (1 << 32) + @due - now }
+spec fn Setting.wait(self, now: Tick) -> Int { @laps_ahead * ticks_per_lap + @due - now }
+
+// If this lap has passed the reading `due`, the counter is one lap ahead when it next shows that.
+fn Setting.whole_laps(self, now: Tick) -> Int { @laps_ahead - Int(@due < now) }
 
 spec fn Setting.plain_bucket(self, now: Tick) -> Int {
-  if @wraps > 0 { buckets.next_lap } else { buckets.plain_holding(@due, now) }
+  if @laps_ahead > 0 { buckets.next_lap } else { buckets.plain_holding(@due, now) }
 }
 
 fn Setting.bucket(self, now: Tick) -> Bucket {
   claim result == @plain_bucket(now)
 
-  if @wraps > 0 { buckets.next_lap } else { buckets.holding(@due, now) }
+  if @laps_ahead > 0 { buckets.next_lap } else { buckets.holding(@due, now) }
 }
 
 // A coarse bucket that opened, how many timers it held, and the wheel's steps once it was spread.
@@ -37,8 +40,8 @@ pub type Wheel {
   claim are_in_their_buckets(@queues, @settings, @serving)
   claim are_in_start_order(@queues, @starts)
 
-  // So no amount of postponing can overflow a count of wraps before the count of steps.
-  claim every timer in 0..@settings.size { 0 <= @settings[timer].wraps <= @steps }
+  // So no amount of postponing can overflow a count of laps before the count of steps.
+  claim every timer in 0..@settings.size { 0 <= @settings[timer].laps_ahead <= @steps }
 
 spec fn are_in_their_buckets(queues: Queues, settings: [Setting], now: Tick) -> Bool {
   require queues.timer_count() == settings.size
@@ -278,7 +281,7 @@ pub fn Wheel.postpone(edit self, timer: TimerId, delay: Span) {
 // Gives a timer the setting that's `delay` ticks later than `from`.
 fn Wheel.set_from(edit self, timer: TimerId, from: Setting, delay: Span) {
   proved require timer < @timer_count()
-  proved require 0 <= from.wraps <= @steps and from.wait(@serving) >= 0
+  proved require 0 <= from.laps_ahead <= @steps and from.wait(@serving) >= 0
 
   claim @has_just_set(timer, from.wait(@serving) + delay, from.period)
   claim @serving == old @serving and @follows(old self, exception: timer)
@@ -286,7 +289,8 @@ fn Wheel.set_from(edit self, timer: TimerId, from: Setting, delay: Span) {
   @cancel(timer)
   add_steps(edit @steps, 1)
   due = from.due +% delay
-  @settings[timer] = Setting { ..from, wraps: from.wraps + Int(due < from.due), due }
+  has_wrapped = due < from.due
+  @settings[timer] = Setting { ..from, laps_ahead: from.laps_ahead + Int(has_wrapped), due }
   @queues.push(@settings[timer].bucket(@serving), timer)
   @starts = proof_only(@starts.with_last(timer))
 }
@@ -316,7 +320,7 @@ pub spec fn Wheel.is_ahead(self, timer: TimerId, other: TimerId) -> Bool {
 pub fn Wheel.pending(self) -> List<PendingTimer> {
   claim every entry in result {
     @is_pending(entry.timer)
-      and ticks_until(entry.due, @serving) + entry.laps * (1 << 32) == @wait(entry.timer)
+      and ticks_until(entry.due, @serving) + entry.whole_laps * ticks_per_lap == @wait(entry.timer)
       and entry.period == @period(entry.timer)
   }
 
@@ -353,11 +357,11 @@ pub fn Wheel.pending(self) -> List<PendingTimer> {
   }
 
   // A coarse bucket mixes deadlines. Ties share a bucket, and the sort keeps their order.
-  timers.sort_by(timer => (@settings[timer].wraps, @settings[timer].due))
+  timers.sort_by(timer => (@settings[timer].laps_ahead, @settings[timer].due))
   timers.map(timer => PendingTimer {
     timer,
     due: @settings[timer].due,
-    laps: @settings[timer].wraps - Int(@settings[timer].due < @serving),
+    whole_laps: @settings[timer].whole_laps(@serving),
     period: @settings[timer].period,
   })
 }
@@ -425,7 +429,7 @@ fn Wheel.cascade(edit self, bucket: Bucket) {
   proved require @queues.lowest_occupied() == bucket and not buckets.is_finest(bucket)
 
   // From a reading of 0, the next lap's bucket is a whole lap away, which no one move can reach.
-  proved require buckets.plain_opens_in(bucket, @serving) < 1 << 32
+  proved require buckets.plain_opens_in(bucket, @serving) < ticks_per_lap
 
   claim ticks_until(@serving, old @serving) == buckets.plain_opens_in(bucket, old @serving)
   claim @follows(old self, exception: none)
@@ -441,7 +445,7 @@ fn Wheel.cascade(edit self, bucket: Bucket) {
   while @queues.first(bucket) is some(timer) {
     invariant @queues.timer_count() == @settings.size
     invariant every id in 0..@settings.size {
-      0 <= @settings[id].wraps <= @steps and @settings[id].period == (old @settings)[id].period
+      0 <= @settings[id].laps_ahead <= @steps and @settings[id].period == (old @settings)[id].period
     }
 
     invariant every id in 0..@settings.size {
@@ -474,7 +478,7 @@ fn Wheel.cascade(edit self, bucket: Bucket) {
 
     spec next_turn = @queues.turn(timer) + 1
     @queues.remove(timer)
-    if bucket == buckets.next_lap { @settings[timer].wraps -= 1 }
+    if bucket == buckets.next_lap { @settings[timer].laps_ahead -= 1 }
     @queues.push(@settings[timer].bucket(@serving), timer)
     add_steps(edit @steps, 2)
     timers += 1

@@ -163,7 +163,7 @@ test "the wheel agrees with a plain list" (start: Tick, seed: u32) {
     expect wheel.pending() == pending.sorted_by(entry => entry.due).map(entry => PendingTimer {
       timer: entry.timer,
       due: u32.wrap(entry.due),
-      laps: (entry.due - serving) / (1 << 32),
+      whole_laps: (entry.due - serving) / ticks_per_lap,
       period: entry.period,
     })
   }

@@ -44,8 +44,8 @@ fn Pair.catch_up<E>(edit self, move: Move, on_firing: fn(Instant, TimerId) fails
   claim @now == old @now and @attached == old @attached
   claim if fails Difference(difference) { was_found(difference) } else { agreed never failed }
 
-  // Whatever the timers do to one another, each fires at most once on each reading of the counter.
-  claim before Legacy.next_firing(_) { agreed.calls.size <= (1 << 32) * (old @attached).size }
+  // Whatever the timers do to one another, a move has only so many firings.
+  claim before Legacy.next_firing(_) { agreed.calls.size <= ticks_per_lap * (old @attached).size }
 
   // Each firing's own operations are performed, once, before either side is asked for another.
   claim before Legacy.next_firing(_) { perform_all.calls.size == agreed.calls.size }
@@ -58,7 +58,7 @@ fn Pair.catch_up<E>(edit self, move: Move, on_firing: fn(Instant, TimerId) fails
   claim before perform(_, _, _) { last agreed returned some(_) }
 
   loop {
-    invariant agreed.calls.size + @wheel.most_firings_by(move.end) <= (1 << 32) * @attached.size
+    invariant agreed.calls.size + @wheel.most_firings_by(move.end) <= ticks_per_lap * @attached.size
 
     firing = @next_firing(move) else break
     @firings += 1
