@@ -11,15 +11,16 @@ void timer_list_init(struct timer_list *list, const struct tick_counter *counter
   list->steps = 0;
   list->timers = timers;
   list->due_laps = due_laps;
-  list->has_postponed = 0;
+  list->compares_laps = 0;
 }
 
 static inline int is_due_after(const struct timer_list *list, const struct timer *timer,
                                uint64_t lap, tick_t tick) {
   uint64_t due_lap;
 
-  /* Only postponing can put two ticks too far apart to be compared without their laps. */
-  if (!list->has_postponed) return ticks_after(timer->due, tick);
+  /* Comparing laps, as below, is always right. This first way is kept for speed, since it spares
+   * the walk a look at due_laps. Only postponing can put two ticks too far apart for it. */
+  if (!list->compares_laps) return ticks_after(timer->due, tick);
 
   due_lap = list->due_laps[timer - list->timers];
   return due_lap == lap ? timer->due > tick : due_lap > lap;
@@ -52,11 +53,11 @@ void timer_start(struct timer_list *list, struct timer *timer, tick_t delay, tic
   set_from(list, timer, list->serving_lap, list->serving, delay, period);
 }
 
-void timer_postpone(struct timer_list *list, struct timer *timer, tick_t ticks) {
+void timer_postpone(struct timer_list *list, struct timer *timer, tick_t delay) {
   if (!timer->next) return;
 
-  list->has_postponed = 1;
-  set_from(list, timer, list->due_laps[timer - list->timers], timer->due, ticks, timer->period);
+  list->compares_laps = 1;
+  set_from(list, timer, list->due_laps[timer - list->timers], timer->due, delay, timer->period);
 }
 
 void timer_cancel(struct timer_list *list, struct timer *timer) {

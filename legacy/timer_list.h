@@ -22,7 +22,7 @@ struct timer_list {
    * which timers[i] is due. That's kept apart, since larger timers are slower to walk. */
   const struct timer *timers;
   uint64_t *due_laps;
-  int has_postponed;
+  int compares_laps; /* Set by the first postponement, and never cleared. */
 };
 
 /* All of the list's timers have to be in `timers`, and `due_laps` needs room for as many. */
@@ -33,9 +33,9 @@ void timer_list_init(struct timer_list *list, const struct tick_counter *counter
  * the period, unless it's 0. */
 void timer_start(struct timer_list *list, struct timer *timer, tick_t delay, tick_t period);
 
-/* Sets a timer again, for a deadline that's from 1 to TICKS_MAX_SPAN ticks later than it was, and
- * with the same period. Does nothing if the timer isn't pending. */
-void timer_postpone(struct timer_list *list, struct timer *timer, tick_t ticks);
+/* Sets a timer again, for a deadline that's `delay` ticks later than it was, and with the same
+ * period. The delay is from 1 to TICKS_MAX_SPAN. Does nothing if the timer isn't pending. */
+void timer_postpone(struct timer_list *list, struct timer *timer, tick_t delay);
 
 /* Does nothing if the timer isn't pending. */
 void timer_cancel(struct timer_list *list, struct timer *timer);

@@ -58,8 +58,8 @@ static void legacy_TimerList_start(TimerList *self, int64_t timer, uint32_t dela
   timer_start(&self->list, timer_numbered(self, timer), delay, period.is_some ? period.value : 0);
 }
 
-static void legacy_TimerList_postpone(TimerList *self, int64_t timer, uint32_t ticks) {
-  timer_postpone(&self->list, timer_numbered(self, timer), ticks);
+static void legacy_TimerList_postpone(TimerList *self, int64_t timer, uint32_t delay) {
+  timer_postpone(&self->list, timer_numbered(self, timer), delay);
 }
 
 static void legacy_TimerList_cancel(TimerList *self, int64_t timer) {

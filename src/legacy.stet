@@ -20,7 +20,7 @@ pub port Legacy {
   TimerList.start(edit self, timer: TimerId, delay: Span, period: Span?)
 
   // Sets a timer again for a later deadline, if it's pending.
-  TimerList.postpone(edit self, timer: TimerId, ticks: Span)
+  TimerList.postpone(edit self, timer: TimerId, delay: Span)
 
   TimerList.cancel(edit self, timer: TimerId)
 
