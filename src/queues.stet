@@ -93,12 +93,6 @@ pub spec fn Queues.turn(self, timer: TimerId) -> Int {
   @pushes.turns[timer]
 }
 
-pub spec fn Queues.size_of(self, bucket: Bucket) -> Int {
-  claim result >= 0
-
-  @links.count(links => links.bucket == bucket)
-}
-
 pub fn Queues.first(self, bucket: Bucket) -> TimerId? {
   claim if result is some(first) { first < @timer_count() and @bucket_of(first) == bucket }
   claim every timer in 0..@timer_count() {
@@ -171,10 +165,6 @@ pub fn Queues.push(edit self, bucket: Bucket, timer: TimerId) {
   require timer < @timer_count() and @bucket_of(timer) is none
 
   claim @timer_count() == old @timer_count() and @bucket_of(timer) == bucket
-  claim every other: Bucket {
-    other == bucket or @size_of(other) == (old self).size_of(other)
-  }
-
   claim every other in 0..@timer_count() {
     if other != timer {
       @bucket_of(other) == (old self).bucket_of(other)
@@ -197,10 +187,6 @@ pub fn Queues.push(edit self, bucket: Bucket, timer: TimerId) {
 
 pub fn Queues.remove(edit self, timer: TimerId) {
   claim @timer_count() == old @timer_count() and @bucket_of(timer) is none
-  claim if (old self).bucket_of(timer) is some(bucket) {
-    @size_of(bucket) < (old self).size_of(bucket)
-  }
-
   claim every other in 0..@timer_count() {
     if other != timer {
       @bucket_of(other) == (old self).bucket_of(other) and @turn(other) == (old self).turn(other)

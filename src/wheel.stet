@@ -124,12 +124,18 @@ pub spec fn Wheel.follows(self, before: Wheel, exception: TimerId?) -> Bool {
   }
 }
 
+// Whether one timer is due before the other, or on the same tick having been set first.
+pub spec fn Wheel.is_ahead(self, timer: TimerId, other: TimerId) -> Bool {
+  @is_pending(timer)
+    and @is_pending(other)
+    and (@wait(timer) < @wait(other)
+      or (@wait(timer) == @wait(other) and @turn(timer) < @turn(other)))
+}
+
 // Whether the timer is the earliest that's pending, and the first that was set for its tick.
 pub spec fn Wheel.is_next(self, timer: TimerId) -> Bool {
   @is_pending(timer) and every other in 0..@timer_count() {
-    if other != timer and @is_pending(other) {
-      @wait(timer) < @wait(other) or (@wait(timer) == @wait(other) and @turn(timer) < @turn(other))
-    }
+    if other != timer and @is_pending(other) { @is_ahead(timer, other) }
   }
 }
 
@@ -306,14 +312,6 @@ pub fn Wheel.cancel(edit self, timer: TimerId) {
   if @queues.bucket_of(timer) is none { return }
   @queues.remove(timer)
   add_steps(edit @steps, 1)
-}
-
-// Whether one timer is due before the other, or on the same tick having been set first.
-pub spec fn Wheel.is_ahead(self, timer: TimerId, other: TimerId) -> Bool {
-  @is_pending(timer)
-    and @is_pending(other)
-    and (@wait(timer) < @wait(other)
-      or (@wait(timer) == @wait(other) and @turn(timer) < @turn(other)))
 }
 
 // Lists the pending timers in the order they're due, and ties in the order they were set.
