@@ -3,6 +3,7 @@
 part compare/lines, compare/moves, compare/measuring
 
 import ./differences { Difference, Move, agreed, compare_pending }
+import ./firing_bound { fewer_firings_are_left, most_firings_by }
 import ./ledger { Ledger }
 import ./legacy { Counter, Legacy, TimerList }
 import ./meter { Meter }

@@ -1,8 +1,9 @@
 // Gives a script's operations to the list and the wheel alike.
 
+import ./firing_bound { due_below, no_more_are_due }
 import ./legacy { Legacy, TimerList }
 import ./script { Operation }
-import ./wheel { Wheel, no_more_are_due }
+import ./wheel { Wheel }
 
 pub fn perform(operation: Operation, edit list: TimerList, edit wheel: Wheel) {
   proved require operation.timer() < wheel.timer_count()
@@ -51,7 +52,7 @@ pub fn perform_all(operations: [Operation], edit list: TimerList, edit wheel: Wh
     if wheel.is_due(timer) { (old wheel).is_due(timer) }
   }
 
-  claim wheel.due_below(wheel.timer_count()) <= (old wheel).due_below(wheel.timer_count()) by {
+  claim due_below(wheel, wheel.timer_count()) <= due_below(old wheel, wheel.timer_count()) by {
     no_more_are_due(old wheel, wheel, wheel.timer_count())
   }
 

@@ -169,71 +169,6 @@ pub spec fn Wheel.has_answered(self, before: Wheel, now: Tick, answer: Firing?) 
 
 pub spec fn Wheel.is_due(self, timer: TimerId) -> Bool { @is_pending(timer) and @wait(timer) == 0 }
 
-// How many of the timers in 0..limit have yet to fire on the tick that's being served.
-pub spec fn Wheel.due_below(self, limit: Size) -> Int {
-  claim 0 <= result <= limit
-
-  if limit == 0 { 0 } else { @due_below(limit - 1) + Int(@is_due(limit - 1)) }
-}
-
-// Counts the timers that are due on the tick that's being served, and all of them on each later
-// one.
-pub spec fn Wheel.most_firings_by(self, now: Tick) -> Int {
-  @due_below(@timer_count()) + ticks_until(now, @serving) * @timer_count()
-}
-
-pub proof fn no_more_are_due(before: Wheel, after: Wheel, limit: Size) {
-  require every timer in 0..limit {
-    if after.is_due(timer) { before.is_due(timer) }
-  }
-
-  claim after.due_below(limit) <= before.due_below(limit)
-
-  if limit > 0 { no_more_are_due(before, after, limit - 1) }
-}
-
-// If no timer has become due, there are no more than before, and fewer if one no longer is.
-proof fn fewer_are_due(before: Wheel, after: Wheel, gone: TimerId, limit: Size) {
-  require every timer in 0..limit {
-    if after.is_due(timer) { before.is_due(timer) }
-  }
-
-  require before.is_due(gone) and not after.is_due(gone)
-
-  claim after.due_below(limit) + Int(gone < limit) <= before.due_below(limit)
-
-  if limit > 0 { fewer_are_due(before, after, gone, limit - 1) }
-}
-
-// After a firing, either time has passed or its tick has fewer timers left to fire.
-pub proof fn fewer_firings_are_left(before: Wheel, after: Wheel, gone: TimerId, now: Tick) {
-  require after.timer_count() == before.timer_count() and gone < before.timer_count()
-  require not after.is_due(gone)
-  require if after.serving == before.serving {
-    before.is_due(gone) and every timer in 0..before.timer_count() {
-      if after.is_due(timer) { before.is_due(timer) }
-    }
-  } else {
-    ticks_until(now, after.serving) < ticks_until(now, before.serving)
-  }
-
-  claim after.most_firings_by(now) < before.most_firings_by(now)
-
-  if after.serving == before.serving {
-    fewer_are_due(before, after, gone, before.timer_count())
-  } else {
-    not_all_are_due(after, gone, after.timer_count())
-  }
-}
-
-proof fn not_all_are_due(wheel: Wheel, idle: TimerId, limit: Size) {
-  require idle < limit and not wheel.is_due(idle)
-
-  claim wheel.due_below(limit) < limit
-
-  if idle < limit - 1 { not_all_are_due(wheel, idle, limit - 1) }
-}
-
 // Makes a wheel for the timers in 0..timer_count, none of which is pending.
 pub fn Wheel.new(now: Tick, timer_count: Size) -> Wheel {
   claim result.serving == now and result.timer_count() == timer_count

@@ -58,7 +58,8 @@ fn Pair.catch_up<E>(edit self, move: Move, on_firing: fn(Instant, TimerId) fails
   claim before perform(_, _, _) { last agreed returned some(_) }
 
   loop {
-    invariant agreed.calls.size + @wheel.most_firings_by(move.end) <= ticks_per_lap * @attached.size
+    invariant agreed.calls.size + most_firings_by(@wheel, move.end)
+      <= ticks_per_lap * @attached.size
 
     firing = @next_firing(move) else break
     @firings += 1
@@ -83,10 +84,10 @@ fn Pair.next_firing(edit self, move: Move) -> Firing? {
 
   // The wheel can't go on firing forever.
   claim if succeeds and result is not none {
-    @wheel.most_firings_by(move.end) < (old @wheel).most_firings_by(move.end)
+    most_firings_by(@wheel, move.end) < most_firings_by(old @wheel, move.end)
   } by {
     if result is some(firing) {
-      wheel.fewer_firings_are_left(old @wheel, @wheel, firing.timer, move.end)
+      fewer_firings_are_left(old @wheel, @wheel, firing.timer, move.end)
     }
   }
 
