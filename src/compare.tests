@@ -4,8 +4,9 @@ import runtime
 import sim
 import tasks
 import ./legacy { Legacy }
-import ./model { Model }
-import ./results { Outcome, PendingMismatch }
+import ./models/long_run { LongRun }
+import ./random_scripts { any_commands, any_span, timer_count }
+import ./results { Outcome, PendingMismatch, without_tallies }
 import ./script_text { with_line_breaks }
 
 // Returns each firing as its tick and its timer, having checked that the two sides agreed.
@@ -163,7 +164,7 @@ test "ticking and jumping both give the model's firings" (seed: u32, ticks_to_wr
 
   first_reading = u32.max_value() - ticks_to_wrap
   expected = model_trace(ticking)
-  expect model.after(ticking.map(line => line.command)).fired == expected
+  expect long_run.after(ticking.map(line => line.command)).fired == expected
   expect trace_of(Script { first_reading, names, lines: ticking }) == expected
   expect trace_of(Script { first_reading, names, lines: jumping }) == expected
 }
@@ -171,11 +172,11 @@ test "ticking and jumping both give the model's firings" (seed: u32, ticks_to_wr
 // A slip in the parser or the driver reaches both sides alike, so only a model can show it.
 test "a script of any scale gives the model's firings" (first_reading: Tick, seed: u32) {
   var rng = random.new(seed), fired = List<(Int, u32, Text)>()
-  commands = Model {}.any_commands(edit rng, 100)
-  parsed = script.parse(model.script_text(first_reading, commands))
+  commands = any_commands(edit rng, 100)
+  parsed = script.parse(script_text.text_of(first_reading, commands))
   outcome = run(parsed, (at, timer) => fired.push((at.elapsed, at.reading, parsed.names[timer])))
 
-  expected = model.after(commands)
+  expected = long_run.after(commands)
   expect fired
     == expected.fired.map(((tick, timer)) => (tick, u32.wrap(first_reading + tick), "{timer}"))
   expect outcome.verdict == :agree(expected.pending.size)
@@ -269,7 +270,7 @@ fn firing_on(tick: Int, reading: Tick, next: (Int, TimerId)?) -> Firing? {
 }
 
 // What a run has to report if the two sides fired alike.
-fn expected_ending(first_reading: Tick, list: Model, wheel: Model) -> Verdict {
+fn expected_ending(first_reading: Tick, list: LongRun, wheel: LongRun) -> Verdict {
   in_list = list.left_pending(first_reading)
   in_wheel = wheel.left_pending(first_reading)
   if in_list == in_wheel { return :agree(in_list.size) }
@@ -286,15 +287,15 @@ type Side = list | wheel
 data Slip { timer: TimerId, delay: Span?, period: Span? }
 
 // Has a timer fire early, late, out of order, never, unasked, or at the wrong period.
-fn any_slip(edit rng: random.Rng, sound: Model) -> Slip {
+fn any_slip(edit rng: random.Rng, sound: LongRun) -> Slip {
   entry = rng.choice(sound.pending)
   if entry is some(pending) and rng.chance(0.8) {
     wait = pending.due - sound.now
     delay: Span? = if rng.chance(0.2) { none } else { Span.of(wait + rng.between(-1, 1)) }
-    period: Span? = if rng.chance(0.5) { sound.any_span(edit rng) } else { none }
+    period: Span? = if rng.chance(0.5) { any_span(edit rng, sound) } else { none }
     Slip { timer: pending.timer, delay, period }
   } else {
-    Slip { timer: rng.below(model.timer_count), delay: sound.any_span(edit rng), period: none }
+    Slip { timer: rng.below(timer_count), delay: any_span(edit rng, sound), period: none }
   }
 }
 
@@ -307,14 +308,14 @@ fn Pair.slip(edit self, side: Side, slip: Slip) {
   }
 }
 
-fn with_slip(sound: Model, slip: Slip) -> Model {
+fn with_slip(sound: LongRun, slip: Slip) -> LongRun {
   var pending = sound.pending.filter(entry => entry.timer != slip.timer)
   if slip.delay is some(delay) {
     period = slip.period.map(span => Int(span))
-    pending.push(model.Pending { timer: slip.timer, due: sound.now + delay, period })
+    pending.push(long_run.Pending { timer: slip.timer, due: sound.now + delay, period })
   }
 
-  Model { ..sound, pending }
+  LongRun { ..sound, pending }
 }
 
 test "a slip on either side is reported where it first shows" (
@@ -323,9 +324,9 @@ test "a slip on either side is reported where it first shows" (
   side: Side,
 ) {
   var rng = random.new(seed)
-  opening = Model {}.any_commands(edit rng, 30)
-  var sound = model.after(opening)
-  ending = sound.any_commands(edit rng, 20)
+  opening = any_commands(edit rng, 30)
+  var sound = long_run.after(opening)
+  ending = any_commands(edit rng, 20, from: sound)
   slip = any_slip(edit rng, sound)
 
   // The moves are only known to be short for the sound side, so the other stops once it must
@@ -336,7 +337,7 @@ test "a slip on either side is reported where it first shows" (
   for command in ending { faulty.obey(command) }
 
   lines = numbered(opening + ending)
-  var pair = Pair.new(first_reading, model.timer_count), fired = List<(Int, TimerId)>()
+  var pair = Pair.new(first_reading, timer_count), fired = List<(Int, TimerId)>()
   _ = pair.run(lines[..opening.size], (at, timer) => fired.push((at.elapsed, timer)))
   pair.slip(side, slip)
   outcome = pair.run(lines[opening.size..], (at, timer) => fired.push((at.elapsed, timer)))
@@ -362,9 +363,9 @@ test "a slip after the last move shows in the timers left pending" (
   seed: u32,
   side: Side,
 ) {
-  var rng = random.new(seed), pair = Pair.new(first_reading, model.timer_count)
-  commands = Model {}.any_commands(edit rng, 30)
-  sound = model.after(commands)
+  var rng = random.new(seed), pair = Pair.new(first_reading, timer_count)
+  commands = any_commands(edit rng, 30)
+  sound = long_run.after(commands)
   slip = any_slip(edit rng, sound)
   _ = pair.run(numbered(commands), (_, _) => {})
   pair.slip(side, slip)
@@ -375,7 +376,7 @@ test "a slip after the last move shows in the timers left pending" (
   })
 
   outcome = pair.run([], (_, _) => panic("comparing fires nothing"))
-  expect model.without_tallies(outcome) == model.without_tallies(expected)
+  expect without_tallies(outcome) == without_tallies(expected)
 }
 
 test "a fault of the wheel's is found in the second move of a jump" {
@@ -410,16 +411,16 @@ ForgetfulList is Legacy {
 
 fn check_losing_one(first_reading: Tick, commands: [Command], lost: Size) {
   lines = numbered(commands)
-  wheel = model.after(commands).fired
+  wheel = long_run.after(commands).fired
 
   // The driver never hears of the lost firing, so what's attached to it can't change the next.
-  var list = Model { unheard: lost, max_firings: lost + 2 }
+  var list = LongRun { unheard: lost, max_firings: lost + 2 }
   for command in commands { list.obey(command) }
   _ = list.fired.remove(lost)
 
   (same, mismatch) = expected_mismatch(first_reading, lines, list.fired, wheel)
   with Legacy = ForgetfulList { firings_to_go: lost } {
-    var pair = Pair.new(first_reading, model.timer_count)
+    var pair = Pair.new(first_reading, timer_count)
     outcome = pair.run(lines, (_, _) => {})
     expect outcome.mismatch() is not none and outcome.mismatch() == mismatch
     expect outcome.firings == same
@@ -451,8 +452,8 @@ test "a lost firing is found when it would have canceled the next" {
 
 test "a lost firing is found anywhere in a script" (first_reading: Tick, seed: u32) {
   var rng = random.new(seed)
-  commands = Model {}.any_commands(edit rng, 40)
-  firings = model.after(commands).fired.size
+  commands = any_commands(edit rng, 40)
+  firings = long_run.after(commands).fired.size
   if firings > 0 {
     check_losing_one(first_reading, commands, lost: rng.below(firings))
   }

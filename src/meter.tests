@@ -1,8 +1,11 @@
 // Compares measured runs, on the real C code, with a plain model of what each tick costs.
 import random
 import ./compare
-import ./model { Model, Pending }
+import ./models/long_run { Pending }
+import ./random_scripts { any_commands }
+import ./results { without_tallies }
 import ./script { Command, Line, Operation, Script }
+import ./script_text
 import ./ticks { Tick, TimerId, max_span, ticks_per_lap }
 
 // Something that one side did.
@@ -142,12 +145,12 @@ fn check_tally(tally: Tally, entries: [Entry], parsed: Script, max_worst: Size) 
 // Its budgets are near what a tick takes, so that some are met exactly.
 fn any_script(first_reading: Tick, edit rng: random.Rng) -> Script {
   var commands = List<Command>()
-  for command in Model {}.any_commands(edit rng, 50) {
+  for command in any_commands(edit rng, 50) {
     if rng.chance(0.2) { commands.push(:budget(Budget.of(rng.below(10)))) }
     commands.push(command)
   }
 
-  script.parse(model.script_text(first_reading, commands))
+  script.parse(script_text.text_of(first_reading, commands))
 }
 
 test "the worst ticks and those over budget are the model's" (first_reading: Tick, seed: u32) {
@@ -173,7 +176,7 @@ test "measuring changes nothing, and the ticks add up to the totals" (
   measured = compare.run(parsed, max_worst: 1_000_000, (at, timer) => fired.push((at, timer)))
   unmeasured = compare.run(bare, (at, timer) => fired_when_bare.push((at, timer)))
   expect fired == fired_when_bare and unmeasured.tallies is none
-  expect model.without_tallies(measured) == model.without_tallies(unmeasured)
+  expect without_tallies(measured) == without_tallies(unmeasured)
 
   tallies = measured.tallies else panic("they should agree")
   expect tallies.list.worst.sum(tick => tick.steps) == unmeasured.list_steps

@@ -1,5 +1,5 @@
 import random
-import ./model { Model }
+import ./random_scripts { any_commands }
 import ./script_text { with_line_breaks }
 
 fn unstarted_in(text: Str) -> Text {
@@ -43,6 +43,6 @@ fn expected_in(text: Str) -> Text {
 test "each name that nothing starts is found once, where it first appears" (seed: u32) {
   var rng = random.new(seed)
   count = rng.below(40)
-  text = model.script_text(0, Model {}.any_commands(edit rng, count))
+  text = script_text.text_of(0, any_commands(edit rng, count))
   expect unstarted_in(text) == expected_in(text)
 }
