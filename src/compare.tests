@@ -5,6 +5,8 @@ import sim
 import tasks
 import ./legacy { Legacy }
 import ./models/long_run { LongRun }
+import ./models/pending { Pending }
+import ./models/tick_by_tick
 import ./random_scripts { any_commands, any_span, timer_count }
 import ./results { Outcome, PendingMismatch, without_tallies }
 import ./script_text { with_line_breaks }
@@ -85,53 +87,6 @@ test "a long tick runs to its end, one tick at a time" {
   expect Legacy.advance.calls.size == 5000
 }
 
-data Pending { timer: TimerId, due: Int, period: Int? }
-
-fn model_perform(edit pending: List<Pending>, operation: Operation, now: Int) {
-  match operation {
-    :start(timer, _) | :repeat(timer, _) | :cancel(timer) => pending.retain(p => p.timer != timer)
-    :postpone(_, _) => {}
-  }
-
-  match operation {
-    :start(timer, delay) => pending.push(Pending { timer, due: now + delay, period: none })
-    :repeat(timer, period) =>
-      pending.push(Pending { timer, due: now + period, period: Int(period) })
-    :postpone(timer, delay) => if pending.find_where(p => p.timer == timer) is some(at) {
-      entry = pending.remove(at)
-      pending.push(Pending { ..entry, due: entry.due + delay })
-    }
-    :cancel(_) => {}
-  }
-}
-
-// The spec's words: time never wraps, it passes one tick at a time even in a jump, and the timers
-// are kept in the order they were set.
-fn model_trace(lines: [Line]) -> List<(Int, TimerId)> {
-  var now = 0, pending = List<Pending>(), attached = List<(TimerId, Operation)>()
-  var fired = List<(Int, TimerId)>()
-  for line in lines {
-    match line.command {
-      :perform(operation) => model_perform(edit pending, operation, now)
-      :attach(timer, operation) => attached.push((timer, operation))
-      :budget(_) => {}
-      :tick(count) | :jump(count) => for _ in 0..count {
-        now += 1
-        while pending.find_where(entry => entry.due == now) is some(at) {
-          entry = pending.remove(at)
-          fired.push((now, entry.timer))
-          if entry.period is some(period) { pending.push(Pending { ..entry, due: now + period }) }
-          for (timer, operation) in attached {
-            if timer == entry.timer { model_perform(edit pending, operation, now) }
-          }
-        }
-      }
-    }
-  }
-
-  fired
-}
-
 const names: List<Text> = ["a", "b", "c", "d", "e", "f"]
 
 // Multiples of 16 make ties common, and reach the second level.
@@ -163,7 +118,7 @@ test "ticking and jumping both give the model's firings" (seed: u32, ticks_to_wr
   }
 
   first_reading = u32.max_value() - ticks_to_wrap
-  expected = model_trace(ticking)
+  expected = tick_by_tick.firings(ticking)
   expect long_run.after(ticking.map(line => line.command)).fired == expected
   expect trace_of(Script { first_reading, names, lines: ticking }) == expected
   expect trace_of(Script { first_reading, names, lines: jumping }) == expected
@@ -311,8 +266,7 @@ fn Pair.slip(edit self, side: Side, slip: Slip) {
 fn with_slip(sound: LongRun, slip: Slip) -> LongRun {
   var pending = sound.pending.filter(entry => entry.timer != slip.timer)
   if slip.delay is some(delay) {
-    period = slip.period.map(span => Int(span))
-    pending.push(long_run.Pending { timer: slip.timer, due: sound.now + delay, period })
+    pending.push(Pending { timer: slip.timer, due: sound.now + delay, period: slip.period })
   }
 
   LongRun { ..sound, pending }

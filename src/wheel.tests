@@ -1,4 +1,5 @@
 import random
+import ./models/plain_list { PlainList }
 import ./ticks { max_span }
 
 fn firings(edit wheel: Wheel, now: Tick) -> List<(Int, Int)> {
@@ -106,9 +107,6 @@ test "timers that are postponed by laps are cascaded at each wrap, and keep thei
   expect firings(edit wheel, 9) == [(0, 5)]
 }
 
-// The model's time never wraps, and it lists its timers in the order they were set.
-data Pending { timer: Int, due: Int, period: Span? }
-
 // Spans of every scale, which are often next to a power of two.
 fn any_span(edit rng: random.Rng) -> Span {
   scale = 1 << rng.below(32)
@@ -118,53 +116,33 @@ fn any_span(edit rng: random.Rng) -> Span {
 
 test "the wheel agrees with a plain list" (start: Tick, seed: u32) {
   var rng = random.new(seed), wheel = Wheel.new(start, 12)
-  var pending = List<Pending>(), serving = Int(start), now = Int(start)
+  var model = PlainList { serving: start }, now = Int(start)
   for _ in 0..500 {
     timer = rng.below(12)
     match rng.below(10) {
       0 => {
         wheel.cancel(timer)
-        pending.retain(entry => entry.timer != timer)
+        model.cancel(timer)
       }
       1..=3 => {
         // Aim for another timer's tick as often as not, since ties are rare by chance.
-        tie = rng.choice(pending.filter_map(entry => Span.of(entry.due - serving)))
+        tie = rng.choice(model.pending.filter_map(entry => Span.of(entry.due - model.serving)))
         delay: Span = if tie is some(span) and rng.chance(0.5) { span } else { any_span(edit rng) }
         period: Span? = if rng.chance(0.1) { any_span(edit rng) } else { none }
         wheel.start(timer, delay, period)
-        pending.retain(entry => entry.timer != timer)
-        pending.push(Pending { timer, due: serving + delay, period })
+        model.start(timer, delay, period)
       }
       4 | 5 => for _ in 0..=rng.below(6) {
         delay: Span = if rng.chance(0.5) { max_span } else { any_span(edit rng) }
         wheel.postpone(timer, delay)
-        if pending.find_where(entry => entry.timer == timer) is some(at) {
-          entry = pending.remove(at)
-          pending.push(Pending { ..entry, due: entry.due + delay })
-        }
+        model.postpone(timer, delay)
       }
       else => {
-        if serving == now { now += any_span(edit rng) }
-        fired = wheel.next_firing(u32.wrap(now))
-        if pending.find_min_by(entry => entry.due) is some(at) and pending[at].due <= now {
-          first = pending.remove(at)
-          expect fired == Firing { timer: first.timer, tick: u32.wrap(first.due) }
-          serving = first.due
-          if first.period is some(period) {
-            pending.push(Pending { ..first, due: serving + period })
-          }
-        } else {
-          expect fired is none
-          serving = now
-        }
+        if model.serving == now { now += any_span(edit rng) }
+        expect wheel.next_firing(u32.wrap(now)) == model.next_firing(now)
       }
     }
 
-    expect wheel.pending() == pending.sorted_by(entry => entry.due).map(entry => PendingTimer {
-      timer: entry.timer,
-      due: u32.wrap(entry.due),
-      whole_laps: (entry.due - serving) / ticks_per_lap,
-      period: entry.period,
-    })
+    expect wheel.pending() == model.listing()
   }
 }

@@ -1,9 +1,8 @@
 // A model of a whole run, for long scripts. Its time never wraps, and it passes straight from one
 // deadline to the next, so a script can run for many laps.
+import ./pending { Pending }
 import ../script { Command, Operation }
 import ../ticks { PendingTimer, Tick, TimerId, ticks_per_lap }
-
-pub data Pending { timer: TimerId, due: Int, period: Int? }
 
 pub data LongRun {
   now: Int = 0,
@@ -41,8 +40,7 @@ fn LongRun.perform(edit self, operation: Operation) {
 
   match operation {
     :start(timer, delay) => @pending.push(Pending { timer, due: @now + delay, period: none })
-    :repeat(timer, period) =>
-      @pending.push(Pending { timer, due: @now + period, period: Int(period) })
+    :repeat(timer, period) => @pending.push(Pending { timer, due: @now + period, period })
     :postpone(timer, delay) => if @pending.find_where(p => p.timer == timer) is some(at) {
       entry = @pending.remove(at)
       @pending.push(Pending { ..entry, due: entry.due + delay })
@@ -75,6 +73,6 @@ pub fn LongRun.left_pending(self, first_reading: Tick) -> List<PendingTimer> {
     timer: entry.timer,
     due: u32.wrap(first_reading + entry.due),
     whole_laps: (entry.due - @now) / ticks_per_lap,
-    period: entry.period.map(period => u32(period)),
+    period: entry.period,
   })
 }
