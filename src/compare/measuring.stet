@@ -21,6 +21,16 @@ fn Pair.measure(edit self, event: Event) {
   claim identical(@wheel, old @wheel) and @firings == old @firings and @now == old @now
   claim never uses Legacy except [Legacy.steps]
 
+  // Only a `budget` line changes the budget.
+  claim (@meter is none) == (old @meter is none)
+  claim if @meter is some(meter) {
+    meter.budget == if event is :budget_set(budget) { budget } else { (old @meter)?.budget }
+  }
+
+  // No step is left over once a line's operation or a move is done.
+  claim if event is :line_performed | :move_ended { @is_charged() }
+  claim if event is :line_began(_) | :budget_set(_) { @is_charged() == (old self).is_charged() }
+
   edit meter = @meter else return
   match event {
     :line_began(number) => meter.line_number = number

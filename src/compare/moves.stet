@@ -21,10 +21,14 @@ fn Pair.advance<E>(edit self, span: Span, on_firing: fn(Instant, TimerId) fails 
       and (last Legacy.advance returned reading and reading == move.end)
   }
 
-  // Both sides catch up once, until neither has any firing left. Only that performs operations.
+  // Both sides catch up once, until neither has any firing left or they differ.
   claim Pair.catch_up.calls.size == 1
-  claim never uses perform except [Pair.catch_up]
   claim if succeeds { last agreed returned none and @wheel.serving == @now.reading }
+  claim if fails Difference(difference) { was_found(difference) } else { agreed never failed }
+
+  // No operation is performed but a firing's.
+  claim never uses perform except [perform_all]
+  claim before perform(_, _, _) { last agreed returned some(_) }
 
   // Each tick of the move is charged under the budget that was in force as it began.
   claim before Ledger.charge(_, _, budget, _) { budget == (old @meter)?.budget }
@@ -42,7 +46,6 @@ fn Pair.advance<E>(edit self, span: Span, on_firing: fn(Instant, TimerId) fails 
 // Takes the move's firings one at a time, and performs what's attached to each.
 fn Pair.catch_up<E>(edit self, move: Move, on_firing: fn(Instant, TimerId) fails E) {
   claim @now == old @now and @attached == old @attached
-  claim if fails Difference(difference) { was_found(difference) } else { agreed never failed }
 
   // Whatever the timers do to one another, a move has only so many firings.
   claim before Legacy.next_firing(_) { agreed.calls.size <= ticks_per_lap * (old @attached).size }
@@ -52,10 +55,6 @@ fn Pair.catch_up<E>(edit self, move: Move, on_firing: fn(Instant, TimerId) fails
   claim before perform_all(operations, _, _) {
     last agreed returned some(firing) and (old @attached).get(firing.timer) == operations
   }
-
-  // No other operation is performed.
-  claim never uses perform except [perform_all]
-  claim before perform(_, _, _) { last agreed returned some(_) }
 
   loop {
     invariant agreed.calls.size + most_firings_by(@wheel, move.end)
