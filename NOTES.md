@@ -35,7 +35,7 @@ None.
 - Names are compared byte for byte, so `a` and `A` are different timers.
 - A name can't have a character that's unsafe to print, or an emoji's variation selector. Every
   format character counts as invisible, even one that's drawn, such as the Arabic number sign.
-- A script can run for at most 2^63 - 1 ticks in all, though a deadline can be postponed beyond that.
+- A script can run for at most 2^63 - 1 ticks, though a deadline can be postponed beyond that.
 
 ### Timers
 - For ties, a timer was set at its latest start. A repeating timer is set again as it fires, before
